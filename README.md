@@ -1,0 +1,3 @@
+# tracery
+
+Draws a row of Gothic windows as an SVG.

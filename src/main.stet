@@ -1,0 +1,46 @@
+// The command: reads the openings, designs a window for each, and writes them as one SVG.
+import cli
+import io
+import system
+import ./opening { Length }
+import ./path { Precision }
+import ./piece { Window }
+import ./svg
+import ./tracery
+
+// Draws a row of Gothic windows as an SVG. Give every length in the same unit.
+data Options {
+  // WIDTHxHEIGHT or WIDTHxHEIGHT:POINTEDNESS, where 0 is round and 1, the default, is equilateral
+  openings: Openings,
+  bar: Length,     // the thickness of the main bars
+  out: cli.File?,  // where to save the SVG, in place of printing it
+}
+
+type Openings = List<Text> where it.size > 0
+
+Options is cli.Cli {
+  openings as "OPENING", bar as "--bar LENGTH", out as "-o --out FILE"
+}
+
+fn report_error(exit_code: u8, message: Str) -> u8 {
+  io.report(exit_code, "tracery: {system.unquoted_line(message)}")
+}
+
+fn main() -> u8 {
+  options = cli.read<Options>("tracery") catch e { return cli.report(e) }
+  var windows = List<Window>()
+  for text in options.openings {
+    arch = opening.parse(text).arch() catch problem {
+      return report_error(2, "opening {text}: {problem.message()}")
+    }
+
+    windows.push(tracery.design(arch, options.bar))
+  }
+
+  picture = svg.draw_row(windows, Precision.to_show(options.bar))
+  io.save_or_print(options.out?.path(), add => add(picture)) catch e {
+    return report_error(1, "couldn't write the picture: {e}")
+  }
+
+  0
+}

@@ -1,0 +1,67 @@
+// Turns a piece into SVG path data, made only of straight lines and circular arcs.
+import ./geometry { Arch, Point, point }
+import ./piece { Piece }
+
+// Every arc turns counterclockwise, by less than half a turn. Near half a turn, rounding an arc's
+// ends would move its centre a long way.
+type Step = move(Point) | line(Point) | arc(radius: F64, to: Point)
+
+// The path is left open at the sill, where no bar runs.
+fn arch_steps(arch: Arch) -> List<Step> {
+  [
+    :move(point(arch.half_width, -arch.legs)),
+    :line(point(arch.half_width, 0.0)),
+    :arc(arch.radius(), point(0.0, arch.rise())),
+    :arc(arch.radius(), point(-arch.half_width, 0.0)),
+    :line(point(-arch.half_width, -arch.legs)),
+  ]
+}
+
+// Writes numbers to a fixed count of decimal places.
+pub type Precision { places: Int where 0 <= it <= 100 }
+
+// Returns a precision that gives `length` at least five significant digits.
+pub fn Precision.to_show(length: F64) -> Precision {
+  Precision { places: (4.0 - length.log10().floor()).to_int_clamped(0, 100) }
+}
+
+pub fn Precision.text(self, number: F64) -> Text {
+  fixed = number.to_fixed(@places)
+  short = if @places == 0 { fixed[..] } else { fixed.trim_end_chars("0").trim_suffix(".") }
+  if short == "-0" { "0" } else { short }
+}
+
+// SVG's y axis points down.
+fn Precision.pair(self, at: Point) -> Text { "{@text(at.x)} {@text(-at.y)}" }
+
+pub fn path_data(piece: Piece, precision: Precision) -> Text {
+  steps = match piece.outline {
+    :arch(arch) => arch_steps(arch)
+  }
+
+  commands = steps.map(step => match step {
+    :move(to) => "M{precision.pair(piece.place.locate(to))}"
+    :line(to) => "L{precision.pair(piece.place.locate(to))}"
+    :arc(radius, to) => {
+      size = precision.text(radius)
+      "A{size} {size} 0 0 0 {precision.pair(piece.place.locate(to))}"
+    }
+  })
+
+  commands.join(" ")
+}
+
+expect Precision.to_show(9.0).text(120.123456) == "120.1235"
+expect Precision.to_show(9.0).text(-0.00001) == "0"
+expect Precision.to_show(50000.0).text(1200.4) == "1200"
+
+test "an arch is two legs and two arcs" {
+  piece = Piece {
+    outline: :arch(Arch { half_width: 2.0, offset: 3.0, legs: 5.0 }),
+    level: 0,
+    bar: 1.0,
+  }
+
+  expect path_data(piece, Precision.to_show(1.0))
+    == "M2 5 L2 0 A5 5 0 0 0 0 -4 A5 5 0 0 0 -2 0 L-2 5"
+}
