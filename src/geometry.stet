@@ -1,9 +1,35 @@
 // Points, circles and pointed arches. The y axis points up.
+import math { pi, tau }
 import vectors
 
 pub type Point = vectors.Vec2<F64>
 
 pub fn point(x: F64, y: F64) -> Point { vectors.vec2(x, y) }
+
+// The unit vector at `angle` radians, counterclockwise from the x axis.
+pub fn direction(angle: F64) -> Point { point(angle.cos(), angle.sin()) }
+
+pub data Circle { centre: Point, radius: F64 }
+
+// The part of a circle that runs counterclockwise from the angle `start`, for `sweep` radians.
+pub data Arc { circle: Circle, start: F64 = 0.0, sweep: F64 = tau }
+
+fn Arc.at(self, angle: F64) -> Point { @circle.centre + direction(angle) * @circle.radius }
+
+// Whether `target` lies between the rays from the arc's centre through its two ends.
+fn Arc.faces(self, target: Point) -> Bool {
+  toward = target - @circle.centre
+  (toward.y.atan2(toward.x) - @start).floor_mod(tau) <= @sweep
+}
+
+// The distance from `target` to the nearest point of the arc.
+pub fn Arc.distance(self, target: Point) -> F64 {
+  if @faces(target) {
+    return ((target - @circle.centre).length() - @circle.radius).abs()
+  }
+
+  min((target - @at(@start)).length(), (target - @at(@start + @sweep)).length())
+}
 
 // A pointed arch on two straight legs. Its origin is the middle of its springing line, where the
 // legs end and the arcs begin.
@@ -20,6 +46,20 @@ pub fn Arch.rise(self) -> F64 { (@half_width * (@half_width + 2.0 * @offset)).sq
 
 pub fn Arch.height(self) -> F64 { @legs + @rise() }
 
+// The angle that each arc turns through, from the springing line to the apex.
+pub fn Arch.sweep(self) -> F64 { @rise().atan2(@offset) }
+
+// The arcs of the arch, when its origin is at `at`.
+pub fn Arch.right_arc(self, at: Point) -> Arc {
+  circle = Circle { centre: at - point(@offset, 0.0), radius: @radius() }
+  Arc { circle, start: 0.0, sweep: @sweep() }
+}
+
+pub fn Arch.left_arc(self, at: Point) -> Arc {
+  circle = Circle { centre: at + point(@offset, 0.0), radius: @radius() }
+  Arc { circle, start: pi - @sweep(), sweep: @sweep() }
+}
+
 // The arch that runs parallel to this one, `distance` inside it. It stands on the same sill.
 pub fn Arch.inset(self, distance: F64) -> Arch {
   Arch { ..self, half_width: @half_width - distance }
@@ -29,4 +69,12 @@ test "an equilateral arch is as tall as its triangle" {
   arch = Arch { half_width: 1.0, offset: 1.0, legs: 3.0 }
   expect arch.radius() == 2.0
   expect arch.height().is_near(3.0 + 3.0.sqrt(), 1e-12)
+}
+
+test "an arch's arcs run from its legs to its apex, and no further" {
+  arch = Arch { half_width: 2.0, offset: 3.0, legs: 5.0 }
+  (arc, side) = each((arch.right_arc(point(0.0, 0.0)), 1.0), (arch.left_arc(point(0.0, 0.0)), -1.0))
+  expect arc.distance(point(side, 3.0)).is_near(0.0, 1e-12)
+  expect arc.distance(point(2.0 * side, -1.0)).is_near(1.0, 1e-12)
+  expect arc.distance(point(-3.0 * side, 4.0)).is_near(3.0, 1e-12)
 }
