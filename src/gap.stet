@@ -1,0 +1,52 @@
+// Fills the gaps between bars with tangent circles, largest first.
+//
+// A gap is the list of edges around it, counterclockwise. A circle that touches three of them
+// splits it into three smaller gaps, which are filled in the same way.
+import ./geometry { Arc, Circle }
+import ./tangent { Edge, circles_touching, stays_clear, touches }
+
+// A circle, and the positions in its gap of the three edges that support it.
+data Seat { circle: Circle, supports: [Size; 3] }
+
+// Three edges can also hold a circle on their far side, which meets them in clockwise order.
+fn is_on_near_side(circle: Circle, edges: [Edge; 3]) -> Bool {
+  first = edges[0].contact(circle)
+  (edges[1].contact(circle) - first).cross(edges[2].contact(circle) - first) > 0.0
+}
+
+fn largest_seat(gap: [Edge]) -> Seat? {
+  var seats = List<Seat>()
+  for i in 0..gap.size {
+    for j in i + 1..gap.size {
+      for k in j + 1..gap.size {
+        edges = [gap[i], gap[j], gap[k]]
+        for circle in circles_touching(edges) {
+          if is_on_near_side(circle, edges) and gap.all(edge => stays_clear(circle, edge)) {
+            seats.push(Seat { circle, supports: [i, j, k] })
+          }
+        }
+      }
+    }
+  }
+
+  seats.max_by(seat => seat.circle.radius)
+}
+
+fn gaps_around(seat: Seat, gap: [Edge]) -> [List<Edge>; 3] {
+  [i, j, k] = seat.supports
+  rim: List<Edge> = [:outside(Arc { circle: seat.circle })]
+  [rim + gap[i..=j], rim + gap[j..=k], rim + gap[k..] + gap[..=i]]
+}
+
+// Returns the circles that fill the gap, down to those that `is_large_enough` refuses.
+pub fn fill(gap: [Edge], is_large_enough: fn(F64) -> Bool) -> List<Circle> {
+  var circles = List<Circle>(), waiting: List<List<Edge>> = [gap]
+  while waiting.pop() is some(edges) {
+    if largest_seat(edges) is some(seat) and is_large_enough(seat.circle.radius) {
+      circles.push(seat.circle)
+      waiting.extend(gaps_around(seat, edges))
+    }
+  }
+
+  circles
+}
