@@ -65,6 +65,18 @@ pub fn Arch.inset(self, distance: F64) -> Arch {
   Arch { ..self, half_width: @half_width - distance }
 }
 
+// The diameter of the largest disc that fits between the arch and its sill.
+pub fn Arch.largest_disc(self) -> F64 {
+  if @legs >= @half_width { return 2.0 * @half_width }
+
+  // The disc sits on the sill and touches both arcs.
+  (@half_width * (@half_width + 2.0 * @offset) - @legs * @legs) / (@radius() - @legs)
+}
+
+expect Arch { half_width: 2.0, offset: 2.0, legs: 9.0 }.largest_disc() == 4.0
+expect Arch { half_width: 2.0, offset: 2.0, legs: 0.0 }.largest_disc() == 3.0
+expect Arch { half_width: 2.0, offset: 0.0, legs: 1.0 }.largest_disc() == 3.0
+
 test "an equilateral arch is as tall as its triangle" {
   arch = Arch { half_width: 1.0, offset: 1.0, legs: 3.0 }
   expect arch.radius() == 2.0

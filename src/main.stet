@@ -2,9 +2,11 @@
 import cli
 import io
 import system
+import ./division { Sizes }
 import ./opening { Length }
 import ./path { Precision }
 import ./piece { Window }
+import ./style { Style }
 import ./svg
 import ./tracery
 
@@ -12,6 +14,7 @@ import ./tracery
 data Options {
   // WIDTHxHEIGHT or WIDTHxHEIGHT:POINTEDNESS, where 0 is round and 1, the default, is equilateral
   openings: Openings,
+  pane: Length,    // the smallest useful pane
   bar: Length,     // the thickness of the main bars
   out: cli.File?,  // where to save the SVG, in place of printing it
 }
@@ -19,7 +22,7 @@ data Options {
 type Openings = List<Text> where it.size > 0
 
 Options is cli.Cli {
-  openings as "OPENING", bar as "--bar LENGTH", out as "-o --out FILE"
+  openings as "OPENING", bar as "--bar LENGTH", pane as "--pane LENGTH", out as "-o --out FILE"
 }
 
 fn report_error(exit_code: u8, message: Str) -> u8 {
@@ -34,10 +37,10 @@ fn main() -> u8 {
       return report_error(2, "opening {text}: {problem.message()}")
     }
 
-    windows.push(tracery.design(arch, options.bar))
+    windows.push(tracery.design(arch, Sizes { bar: options.bar, min_pane: options.pane }, Style {}))
   }
 
-  picture = svg.draw_row(windows, Precision.to_show(options.bar))
+  picture = svg.draw_row(windows, Precision.to_show(min(options.bar, options.pane)))
   io.save_or_print(options.out?.path(), add => add(picture)) catch e {
     return report_error(1, "couldn't write the picture: {e}")
   }

@@ -9,19 +9,19 @@ fn refusal(message: Str) -> CommandResult {
 
 test "it prints a window for each opening, or saves the same picture" with scenarios {
   with_tool(() => {
-    printed = run_command("--bar 6 240x520 180x400:2")
+    printed = run_command("--pane 9 --bar 6 240x520 180x400:2")
     expect printed.exit_code == 0 and printed.stdout.starts_with("<svg ")
     expect printed.stdout.count("class='window'") == 2
-    expect run_command("--bar 6 240x520 180x400:2 -o row.svg") == CommandResult {}
+    expect run_command("--pane 9 --bar 6 240x520 180x400:2 -o row.svg") == CommandResult {}
     expect read_file("row.svg") == printed.stdout
   })
 }
 
 test "a bad opening is named, and nothing is saved" with scenarios {
   with_tool(() => {
-    expect run_command("--bar 6 240x520 4x3:1.5 -o row.svg")
+    expect run_command("--pane 9 --bar 6 240x520 4x3:1.5 -o row.svg")
       == refusal("opening 4x3:1.5: it's too low for its arch, which alone is 4 high")
-    expect run_command("--bar 6 240x520:12")
+    expect run_command("--pane 9 --bar 6 240x520:12")
       == refusal("opening 240x520:12: the pointedness has to be from 0 to 10")
     expect read_file("row.svg") is none
   })
@@ -29,14 +29,23 @@ test "a bad opening is named, and nothing is saved" with scenarios {
 
 test "a missing or impossible option is refused" with scenarios {
   with_tool(() => {
-    run = run_command(each("240x520", "--bar 6", "--bar 0 240x520", "--bar nan 240x520"))
+    run = run_command(
+      each(
+        "--pane 9 240x520",
+        "--bar 6 240x520",
+        "--pane 0 --bar 6 240x520",
+        "--pane 9 --bar 6",
+        "--pane 9 --bar 0 240x520",
+        "--pane 9 --bar nan 240x520",
+      )
+    )
     expect run.exit_code == 2 and run.stdout == ""
   })
 }
 
 test "a picture that can't be saved is reported" with scenarios {
   with_tool(() => {
-    run = run_command("--bar 6 240x520 -o missing/row.svg")
+    run = run_command("--pane 9 --bar 6 240x520 -o missing/row.svg")
     expect run.exit_code == 1 and run.stderr.contains("couldn't write the picture")
   })
 }

@@ -4,7 +4,7 @@ import ./piece { Piece }
 
 // Every arc turns counterclockwise, by less than half a turn. Near half a turn, rounding an arc's
 // ends would move its centre a long way.
-type Step = move(Point) | line(Point) | arc(radius: F64, to: Point)
+type Step = move(Point) | line(Point) | arc(radius: F64, to: Point) | close
 
 // The path is left open at the sill, where no bar runs.
 fn arch_steps(arch: Arch) -> List<Step> {
@@ -14,6 +14,17 @@ fn arch_steps(arch: Arch) -> List<Step> {
     :arc(arch.radius(), point(0.0, arch.rise())),
     :arc(arch.radius(), point(-arch.half_width, 0.0)),
     :line(point(-arch.half_width, -arch.legs)),
+  ]
+}
+
+fn circle_steps(radius: F64) -> List<Step> {
+  [
+    :move(point(radius, 0.0)),
+    :arc(radius, point(0.0, radius)),
+    :arc(radius, point(-radius, 0.0)),
+    :arc(radius, point(0.0, -radius)),
+    :arc(radius, point(radius, 0.0)),
+    :close,
   ]
 }
 
@@ -37,6 +48,7 @@ fn Precision.pair(self, at: Point) -> Text { "{@text(at.x)} {@text(-at.y)}" }
 pub fn path_data(piece: Piece, precision: Precision) -> Text {
   steps = match piece.outline {
     :arch(arch) => arch_steps(arch)
+    :circle(radius) => circle_steps(radius)
   }
 
   commands = steps.map(step => match step {
@@ -46,6 +58,7 @@ pub fn path_data(piece: Piece, precision: Precision) -> Text {
       size = precision.text(radius)
       "A{size} {size} 0 0 0 {precision.pair(piece.place.locate(to))}"
     }
+    :close => "Z"
   })
 
   commands.join(" ")

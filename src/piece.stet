@@ -2,7 +2,19 @@
 import ./geometry { Arch, Point, point }
 
 // The centre line of a bar. Every outline is symmetric about its own y axis.
-pub type Outline = arch(Arch)
+pub type Outline = arch(Arch) | circle(F64)
+
+// The size of the pane that's left inside a bar of this thickness: the largest disc that it holds.
+pub fn Outline.pane_size(self, bar: F64) -> F64 {
+  match self {
+    :arch(arch) => if arch.half_width > bar / 2.0 {
+      arch.inset(bar / 2.0).largest_disc()
+    } else {
+      0.0
+    }
+    :circle(radius) => 2.0 * radius - bar
+  }
+}
 
 // Where an outline's origin is, and the unit vector that its y axis points along.
 pub data Place { at: Point, up: Point }
@@ -14,11 +26,32 @@ pub fn Place.locate(self, local: Point) -> Point {
   @at + point(@up.y, -@up.x) * local.x + @up * local.y
 }
 
+pub type Role =
+  | opening  // It holds a main pane, or the next level of tracery.
+  | rim      // It runs around a subdivided opening, and its glass shows between the parts.
+
 pub data Piece {
   outline: Outline,
+  role: Role = :opening,
   place: Place = origin,
   level: Size,  // 0 is the frame, and each subdivision adds one.
   bar: F64,
+}
+
+// The piece's mirror image in x = 0. An outline is symmetric, so only its place changes.
+pub fn Piece.mirrored(self) -> Piece {
+  place = Place { at: point(-@place.at.x, @place.at.y), up: point(-@place.up.x, @place.up.y) }
+  Piece { ..self, place }
+}
+
+pub fn Piece.raised(self, height: F64) -> Piece {
+  Piece { ..self, place: Place { ..@place, at: point(@place.at.x, @place.at.y + height) } }
+}
+
+// Carries the piece along with the origin, as that moves to `place`.
+pub fn Piece.moved(self, place: Place) -> Piece {
+  turn = Place { ..place, at: point(0.0, 0.0) }
+  Piece { ..self, place: Place { at: place.locate(@place.at), up: turn.locate(@place.up) } }
 }
 
 // The pieces are placed relative to the opening's origin. Each comes after the one that it's in.

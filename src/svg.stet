@@ -6,16 +6,23 @@ import ./piece { Piece, Window }
 const wall_color = "#37332f"
 const stone_color = "#d9cfba"
 const shadow_color = "#4a4238"
-const glass_color = "#1f4796"
 
 // The share of a bar's thickness that's lit. The rest shows as a dark edge on each side.
 const face_share = 0.72
 
 fn thickness_text(thickness: F64) -> Text { Precision.to_show(thickness).text(thickness) }
 
+fn glass_color(piece: Piece) -> Str {
+  if piece.role is :rim { return "#a3202c" }
+  match piece.outline {
+    :arch(_) => "#1f4796"
+    :circle(_) => "#e2a72e"
+  }
+}
+
 fn draw_glass(window: Window, precision: Precision) -> Html {
   panes: List<Html> = window.pieces.map(piece => {
-    "<path fill='{glass_color}' d='{path_data(piece, precision)}'/>\n"
+    "<path fill='{glass_color(piece)}' d='{path_data(piece, precision)}'/>\n"
   })
 
   "<g class='glass'>\n{panes}</g>\n"

@@ -1,14 +1,52 @@
-// Designs a window.
+// Designs a window, by subdividing its openings until the bars leave no room for more.
+import ./division { Sizes, Spot }
 import ./geometry { Arch }
-import ./piece { Piece, Window }
+import ./piece { Outline, Piece, Window }
+import ./style { Style }
 
 // Each level's bars are this share of the thickness of those a level up.
 const taper = 0.6
 
-// `bar` is the thickness of the main bars. The frame is a level above them, and stands outside the
-// opening.
-pub fn design(opening: Arch, bar: F64) -> Window {
-  frame_bar = bar / taper
+// The opening inside a bar, or none if it's a shape that's never subdivided.
+fn opening_inside(outline: Outline, bar: F64) -> Outline? {
+  match outline {
+    :arch(arch) => :arch(arch.inset(bar / 2.0))
+    :circle(_) => none
+  }
+}
+
+// Puts a part's pieces at its spot. The left half of everything is made here, by reflection.
+fn put(pieces: [Piece], spot: Spot) -> List<Piece> {
+  match spot {
+    :centred(height) => pieces.map(piece => piece.raised(height))
+    :paired(place) => {
+      right = pieces.map(piece => piece.moved(place))
+      right + right.map(piece => piece.mirrored())
+    }
+  }
+}
+
+// Returns all the tracery in an opening. `level` and `sizes` are those of its thickest bars.
+fn subdivide(opening: Outline, level: Size, sizes: Sizes, style: Style) -> List<Piece> {
+  parts = division.divide(opening, style.motif(level), sizes) else return []
+  finer = Sizes { ..sizes, bar: sizes.bar * taper }
+  var pieces: List<Piece> = [Piece { outline: opening, role: :rim, level, bar: sizes.bar }]
+  for part in parts {
+    var contents: List<Piece> = [Piece { outline: part.outline, level, bar: sizes.bar }]
+    if opening_inside(part.outline, sizes.bar) is some(inner) {
+      contents += subdivide(inner, level + 1, finer, style)
+    }
+
+    pieces += put(contents, part.spot)
+  }
+
+  pieces
+}
+
+// `sizes` has the thickness of the main bars. The frame is a level above them, and stands outside
+// the opening.
+pub fn design(opening: Arch, sizes: Sizes, style: Style) -> Window {
+  frame_bar = sizes.bar / taper
   frame = Piece { outline: :arch(opening.inset(-frame_bar / 2.0)), level: 0, bar: frame_bar }
-  Window { opening, pieces: [frame] }
+  Window { opening, pieces: [frame] + subdivide(:arch(opening), 1, sizes, style) }
 }

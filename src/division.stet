@@ -1,0 +1,77 @@
+// Subdivides one opening by one level. The centre lines of the new bars touch each other and the
+// opening's edge.
+import ./gap
+import ./geometry { Arch, Circle, point }
+import ./piece { Outline, Place, origin }
+import ./style { Motif }
+import ./tangent { Edge }
+
+// The thickness of one level's bars, and the smallest useful pane.
+pub data Sizes { bar: F64, min_pane: F64 }
+
+pub fn Sizes.allows(self, outline: Outline) -> Bool { outline.pane_size(@bar) >= @min_pane }
+
+// A division lists only its middle and its right half, so the left half can't differ.
+pub type Spot =
+  | centred(height: F64)
+  | paired(Place)  // The part is here, and at the mirror image of here.
+
+pub data Part { outline: Outline, spot: Spot }
+
+// Lights follow their arch up to this pointedness. Sharper ones would leave a circle only their
+// tips to rest on.
+const sharpest_light = 1.4
+
+fn upright(x: F64, y: F64) -> Spot {
+  if x == 0.0 { :centred(y) } else { :paired(Place { ..origin, at: point(x, y) }) }
+}
+
+fn circles_in(edges: [Edge], sizes: Sizes) -> List<Circle> {
+  gap.fill(edges, radius => sizes.allows(:circle(radius)))
+}
+
+// A row of `count` lights, with circles above them. Returns none if there's no room for a circle.
+fn lights_and_circles(arch: Arch, count: Int, drop_share: F64, sizes: Sizes) -> List<Part>? {
+  half_width = arch.half_width / F64(count)
+  pointedness = min(arch.offset / arch.half_width, sharpest_light)
+  drop = drop_share * min(arch.half_width, arch.legs / 2.0)
+  light = Arch { half_width, offset: half_width * pointedness, legs: arch.legs - drop }
+
+  var parts = List<Part>(), head: List<Edge> = [:axis]
+  for step in (count + 1) % 2..count by 2 {
+    at = point(F64(step) * half_width, -drop)
+    parts.push(Part { outline: :arch(light), spot: upright(at.x, at.y) })
+    if step > 0 { head.push(:outside(light.left_arc(at))) }
+    head.push(:outside(light.right_arc(at)))
+  }
+
+  head.push(:jamb(arch.half_width))
+  head.push(:inside(arch.right_arc(origin.at)))
+  circles = circles_in(head, sizes)
+  if circles.is_empty() { return none }
+  parts + circles.map(circle => {
+    Part { outline: :circle(circle.radius), spot: upright(circle.centre.x, circle.centre.y) }
+  })
+}
+
+// The ways to subdivide an opening, with the motif's own first and then those that need less room.
+fn proposals(opening: Outline, motif: Motif, sizes: Sizes) -> List<List<Part>> {
+  var found = List<List<Part>>()
+  if opening is :arch(arch) {
+    for count in reverse 2..=motif.lights {
+      if lights_and_circles(arch, count, motif.drop, sizes) is some(parts) { found.push(parts) }
+    }
+  }
+
+  found
+}
+
+// Returns the parts that the opening is subdivided into, or none if it has no room for any.
+pub fn divide(opening: Outline, motif: Motif, sizes: Sizes) -> List<Part>? {
+  claim if result is some(parts) {
+    every part in parts { part.outline.pane_size(sizes.bar) >= sizes.min_pane }
+  }
+
+  proposals(opening, motif, sizes)
+    .first_where(parts => parts.all(part => sizes.allows(part.outline)))
+}

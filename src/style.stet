@@ -1,0 +1,16 @@
+// The choices that give a window its character.
+
+// How the openings at one level are subdivided, where there's room.
+pub data Motif {
+  lights: Int where 2 <= it <= 3 = 2,
+
+  // How far the lights spring below their arch, in its half-widths. More makes a larger circle.
+  drop: F64 where 0.0 <= it <= 1.0 = 0.4,
+}
+
+// The levels use the motifs in turn. Nothing else is chosen as a window is designed, so openings
+// of the same shape and level always get the same tracery.
+pub data Style { motifs: [Motif; 3] = [Motif {}; 3] }
+
+// The motif for the parts at `level`, which starts at 1.
+pub fn Style.motif(self, level: Size) -> Motif { @motifs[(level + 2) % 3] }
