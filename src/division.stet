@@ -1,5 +1,6 @@
 // Subdivides one opening by one level. The centre lines of the new bars touch each other and the
 // opening's edge.
+import ./foil { Foil, head_cusp }
 import ./gap
 import ./geometry { Arch, Circle, point }
 import ./piece { Outline, Place, origin }
@@ -54,16 +55,32 @@ fn lights_and_circles(arch: Arch, count: Int, drop_share: F64, sizes: Sizes) -> 
   })
 }
 
-// The ways to subdivide an opening, with the motif's own first and then those that need less room.
-fn proposals(opening: Outline, motif: Motif, sizes: Sizes) -> List<List<Part>> {
+fn alone(outline: Outline) -> List<Part> { [Part { outline, spot: :centred(0.0) }] }
+
+fn arch_proposals(arch: Arch, motif: Motif, sizes: Sizes) -> List<List<Part>> {
   var found = List<List<Part>>()
-  if opening is :arch(arch) {
-    for count in reverse 2..=motif.lights {
-      if lights_and_circles(arch, count, motif.drop, sizes) is some(parts) { found.push(parts) }
-    }
+  for count in reverse 2..=motif.lights {
+    if lights_and_circles(arch, count, motif.drop, sizes) is some(parts) { found.push(parts) }
   }
 
+  // The cusps have to leave a bar's width of glass between them.
+  if head_cusp(arch).x >= sizes.bar { found.push(alone(:cusped(arch))) }
   found
+}
+
+fn circle_proposals(radius: F64, motif: Motif) -> List<List<Part>> {
+  var found = List<List<Part>>()
+  for lobes in reverse 3..=motif.lobes { found.push(alone(:foil(Foil { radius, lobes }))) }
+  found
+}
+
+// The ways to subdivide an opening, with the motif's own first and then those that need less room.
+fn proposals(opening: Outline, motif: Motif, sizes: Sizes) -> List<List<Part>> {
+  match opening {
+    :arch(arch) => arch_proposals(arch, motif, sizes)
+    :circle(radius) => circle_proposals(radius, motif)
+    :foil(_) | :cusped(_) => []
+  }
 }
 
 // Returns the parts that the opening is subdivided into, or none if it has no room for any.

@@ -9,11 +9,12 @@ fn light_positions(lights: Int, min_pane: F64) -> List<F64>? {
   })
 }
 
-test "an arch gets fewer lights, and then none, as the smallest pane grows" {
+test "an arch gets fewer lights, and then only cusps, as the smallest pane grows" {
   expect light_positions(3, 70.0) == [0.0, 80.0]
   expect light_positions(3, 70.01) == [60.0]
   expect light_positions(3, 110.0) == [60.0]
-  expect light_positions(3, 110.01) is none
+  expect light_positions(3, 110.01) == []
+  expect light_positions(3, 230.01) is none
 }
 
 test "two lights that spring level with their arch carry a circle as wide as each of them" {
@@ -23,8 +24,22 @@ test "two lights that spring level with their arch carry a circle as wide as eac
   expect parts[1].outline is :circle(radius) and radius.is_near(60.0, 1e-9)
 }
 
-test "an arch isn't subdivided if its lights would fit but its circle wouldn't" {
-  round = Outline.arch(Arch { half_width: 120.0, offset: 0.0, legs: 300.0 })
-  expect divide(round, Motif { drop: 0.0 }, Sizes { bar: 10.0, min_pane: 69.9 }) is not none
-  expect divide(round, Motif { drop: 0.0 }, Sizes { bar: 10.0, min_pane: 70.1 }) is none
+test "an arch only gets cusps if its lights would fit but its circle wouldn't" {
+  round = Arch { half_width: 120.0, offset: 0.0, legs: 300.0 }
+  expect divide(:arch(round), Motif { drop: 0.0 }, Sizes { bar: 10.0, min_pane: 69.9 })?.size == 2
+  expect divide(:arch(round), Motif { drop: 0.0 }, Sizes { bar: 10.0, min_pane: 70.1 })
+    == alone(:cusped(round))
+}
+
+test "a circle gets fewer lobes, and then none, as the smallest pane grows" {
+  // Less the bar, the lobes of a 5-, 4- and 3-foil are 33.4, 37.8 and 42.9 across.
+  (min_pane, lobes) = each((20.0, 5), (33.3, 5), (33.5, 4), (37.9, 3), (42.8, 3))
+  expect divide(:circle(50.0), Motif { lobes: 5 }, Sizes { bar: 5.0, min_pane })
+    == alone(:foil(Foil { radius: 50.0, lobes }))
+  expect divide(:circle(50.0), Motif { lobes: 5 }, Sizes { bar: 5.0, min_pane: 42.9 }) is none
+}
+
+test "a light gets no cusps if they would close its head" {
+  expect divide(equilateral, Motif {}, Sizes { bar: 50.0, min_pane: 100.0 }) is not none
+  expect divide(equilateral, Motif {}, Sizes { bar: 60.0, min_pane: 100.0 }) is none
 }

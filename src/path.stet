@@ -1,5 +1,7 @@
 // Turns a piece into SVG path data, made only of straight lines and circular arcs.
-import ./geometry { Arch, Point, point }
+import math { pi }
+import ./foil { Foil, head_cusp, head_lobe_radius }
+import ./geometry { Arch, Point, direction, point }
 import ./piece { Piece }
 
 // Every arc turns counterclockwise, by less than half a turn. Near half a turn, rounding an arc's
@@ -28,6 +30,33 @@ fn circle_steps(radius: F64) -> List<Step> {
   ]
 }
 
+// Each lobe is two arcs, from a cusp to its tip and on to the next cusp.
+fn foil_steps(foil: Foil) -> List<Step> {
+  half_turn = foil.half_turn()
+  var steps: List<Step> = [:move(direction(pi / 2.0 - half_turn) * foil.cusp_distance())]
+  for lobe in 0..foil.lobes {
+    angle = pi / 2.0 + 2.0 * half_turn * F64(lobe)
+    steps.push(:arc(foil.lobe_radius(), direction(angle) * foil.radius))
+    steps.push(:arc(foil.lobe_radius(), direction(angle + half_turn) * foil.cusp_distance()))
+  }
+
+  steps + [:close]
+}
+
+fn cusped_steps(arch: Arch) -> List<Step> {
+  cusp = head_cusp(arch)
+  lobe = head_lobe_radius(arch)
+  [
+    :move(point(arch.half_width, -arch.legs)),
+    :line(point(arch.half_width, 0.0)),
+    :arc(lobe, cusp),
+    :arc(lobe, point(0.0, arch.rise())),
+    :arc(lobe, point(-cusp.x, cusp.y)),
+    :arc(lobe, point(-arch.half_width, 0.0)),
+    :line(point(-arch.half_width, -arch.legs)),
+  ]
+}
+
 // Writes numbers to a fixed count of decimal places.
 pub type Precision { places: Int where 0 <= it <= 100 }
 
@@ -49,6 +78,8 @@ pub fn path_data(piece: Piece, precision: Precision) -> Text {
   steps = match piece.outline {
     :arch(arch) => arch_steps(arch)
     :circle(radius) => circle_steps(radius)
+    :foil(foil) => foil_steps(foil)
+    :cusped(arch) => cusped_steps(arch)
   }
 
   commands = steps.map(step => match step {
@@ -77,4 +108,12 @@ test "an arch is two legs and two arcs" {
 
   expect path_data(piece, Precision.to_show(1.0))
     == "M2 5 L2 0 A5 5 0 0 0 0 -4 A5 5 0 0 0 -2 0 L-2 5"
+}
+
+test "a foil is two arcs for each lobe, and ends where it began" {
+  lobes = each(3..=8)
+  piece = Piece { outline: :foil(Foil { radius: 9.0, lobes }), level: 2, bar: 1.0 }
+  drawn = path_data(piece, Precision.to_show(1.0))
+  expect drawn.count("A") == 2 * lobes
+  expect drawn.ends_with(" {drawn.cut('A').0.trim_prefix("M")}Z")
 }

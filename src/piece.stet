@@ -1,10 +1,16 @@
 // What a window is made of: outlines, each with a bar of stone along it and glass inside.
+import ./foil { Foil }
 import ./geometry { Arch, Point, point }
 
 // The centre line of a bar. Every outline is symmetric about its own y axis.
-pub type Outline = arch(Arch) | circle(F64)
+pub type Outline =
+  | arch(Arch)
+  | circle(F64)
+  | foil(Foil)
+  | cusped(Arch)  // A light with a three-lobed head, which fits inside this arch.
 
 // The size of the pane that's left inside a bar of this thickness: the largest disc that it holds.
+// Each lobe of a foil counts as a pane, and a cusped light is measured below its head.
 pub fn Outline.pane_size(self, bar: F64) -> F64 {
   match self {
     :arch(arch) => if arch.half_width > bar / 2.0 {
@@ -13,6 +19,8 @@ pub fn Outline.pane_size(self, bar: F64) -> F64 {
       0.0
     }
     :circle(radius) => 2.0 * radius - bar
+    :foil(foil) => 2.0 * foil.lobe_radius() - bar
+    :cusped(arch) => min(2.0 * arch.half_width - bar, arch.legs)
   }
 }
 

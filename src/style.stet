@@ -1,4 +1,5 @@
 // The choices that give a window its character.
+import ./foil { Lobes }
 
 // How the openings at one level are subdivided, where there's room.
 pub data Motif {
@@ -6,6 +7,7 @@ pub data Motif {
 
   // How far the lights spring below their arch, in its half-widths. More makes a larger circle.
   drop: F64 where 0.0 <= it <= 1.0 = 0.4,
+  lobes: Lobes = 4,
 }
 
 // The levels use the motifs in turn. Nothing else is chosen as a window is designed, so openings

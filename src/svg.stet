@@ -15,8 +15,8 @@ fn thickness_text(thickness: F64) -> Text { Precision.to_show(thickness).text(th
 fn glass_color(piece: Piece) -> Str {
   if piece.role is :rim { return "#a3202c" }
   match piece.outline {
-    :arch(_) => "#1f4796"
-    :circle(_) => "#e2a72e"
+    :arch(_) | :cusped(_) => "#1f4796"
+    :circle(_) | :foil(_) => "#e2a72e"
   }
 }
 

@@ -11,7 +11,8 @@ const taper = 0.6
 fn opening_inside(outline: Outline, bar: F64) -> Outline? {
   match outline {
     :arch(arch) => :arch(arch.inset(bar / 2.0))
-    :circle(_) => none
+    :circle(radius) => :circle(radius - bar / 2.0)
+    :foil(_) | :cusped(_) => none
   }
 }
 
