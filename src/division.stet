@@ -1,21 +1,28 @@
 // Subdivides one opening by one level. The centre lines of the new bars touch each other and the
 // opening's edge.
+import math { pi }
 import ./foil { Foil, head_cusp }
 import ./gap
-import ./geometry { Arch, Circle, point }
+import ./geometry { Arc, Arch, Circle, direction, point }
 import ./piece { Outline, Place, origin }
-import ./style { Motif }
+import ./style { Motif, Petals }
 import ./tangent { Edge }
+
+// Each level's bars are this share of the thickness of those a level up.
+pub const taper = 0.6
 
 // The thickness of one level's bars, and the smallest useful pane.
 pub data Sizes { bar: F64, min_pane: F64 }
+
+pub fn Sizes.finer(self) -> Sizes { Sizes { ..self, bar: @bar * taper } }
 
 pub fn Sizes.allows(self, outline: Outline) -> Bool { outline.pane_size(@bar) >= @min_pane }
 
 // A division lists only its middle and its right half, so the left half can't differ.
 pub type Spot =
   | centred(height: F64)
-  | paired(Place)  // The part is here, and at the mirror image of here.
+  | hanging(height: F64)  // The part is centred, and upside down.
+  | paired(Place)         // The part is here, and at the mirror image of here.
 
 pub data Part { outline: Outline, spot: Spot }
 
@@ -55,6 +62,48 @@ fn lights_and_circles(arch: Arch, count: Int, drop_share: F64, sizes: Sizes) -> 
   })
 }
 
+// Places a circle so that its top points away from the origin.
+fn facing_outward(circle: Circle) -> Part {
+  at = circle.centre
+  spot: Spot = if at.x != 0.0 {
+    :paired(Place { at, up: at.normalize_or_zero() })
+  } else if at.y < 0.0 {
+    :hanging(at.y)
+  } else {
+    :centred(at.y)
+  }
+
+  Part { outline: :circle(circle.radius), spot }
+}
+
+// A ring of equal circles around a hub, with smaller ones in the gaps. Returns none unless each
+// petal has room for a foil, since one large foil looks better than a ring of plain circles.
+fn rose(radius: F64, count: Petals, sizes: Sizes) -> List<Part>? {
+  half_turn = pi / F64(count)
+  petal_radius = radius * half_turn.sin() / (1.0 + half_turn.sin())
+  trefoil = Foil { radius: petal_radius - sizes.bar / 2.0, lobes: 3 }
+  if not sizes.finer().allows(:foil(trefoil)) { return none }
+
+  // These run clockwise from the top to the bottom, both of which are exactly on the axis.
+  petals = List.filled_by(count / 2 + 1, i => {
+    toward = direction(pi / 2.0 - 2.0 * half_turn * F64(i))
+    x = if i == 0 or i == count / 2 { 0.0 } else { toward.x }
+    Circle { centre: point(x, toward.y) * (radius - petal_radius), radius: petal_radius }
+  })
+
+  hub = Circle { centre: origin.at, radius: radius - 2.0 * petal_radius }
+  rim = Edge.inside(Arc { circle: Circle { centre: origin.at, radius } })
+  var circles = [hub] + petals
+  for i in 1..petals.size {
+    before = Edge.outside(Arc { circle: petals[i - 1] })
+    after = Edge.outside(Arc { circle: petals[i] })
+    circles += circles_in([before, after, rim], sizes)
+    circles += circles_in([after, before, :outside(Arc { circle: hub })], sizes)
+  }
+
+  circles.map(facing_outward)
+}
+
 fn alone(outline: Outline) -> List<Part> { [Part { outline, spot: :centred(0.0) }] }
 
 fn arch_proposals(arch: Arch, motif: Motif, sizes: Sizes) -> List<List<Part>> {
@@ -68,8 +117,8 @@ fn arch_proposals(arch: Arch, motif: Motif, sizes: Sizes) -> List<List<Part>> {
   found
 }
 
-fn circle_proposals(radius: F64, motif: Motif) -> List<List<Part>> {
-  var found = List<List<Part>>()
+fn circle_proposals(radius: F64, motif: Motif, sizes: Sizes) -> List<List<Part>> {
+  var found = [motif.petals, 6].filter_map(count => rose(radius, count, sizes))
   for lobes in reverse 3..=motif.lobes { found.push(alone(:foil(Foil { radius, lobes }))) }
   found
 }
@@ -78,7 +127,7 @@ fn circle_proposals(radius: F64, motif: Motif) -> List<List<Part>> {
 fn proposals(opening: Outline, motif: Motif, sizes: Sizes) -> List<List<Part>> {
   match opening {
     :arch(arch) => arch_proposals(arch, motif, sizes)
-    :circle(radius) => circle_proposals(radius, motif)
+    :circle(radius) => circle_proposals(radius, motif, sizes)
     :foil(_) | :cusped(_) => []
   }
 }

@@ -4,7 +4,7 @@ const equilateral = Outline.arch(Arch { half_width: 120.0, offset: 120.0, legs: 
 fn light_positions(lights: Int, min_pane: F64) -> List<F64>? {
   parts = try divide(equilateral, Motif { lights }, Sizes { bar: 10.0, min_pane })
   parts.filter(part => part.outline is :arch(_)).map(part => match part.spot {
-    :centred(_) => 0.0
+    :centred(_) | :hanging(_) => 0.0
     :paired(place) => place.at.x
   })
 }
@@ -42,4 +42,30 @@ test "a circle gets fewer lobes, and then none, as the smallest pane grows" {
 test "a light gets no cusps if they would close its head" {
   expect divide(equilateral, Motif {}, Sizes { bar: 50.0, min_pane: 100.0 }) is not none
   expect divide(equilateral, Motif {}, Sizes { bar: 60.0, min_pane: 100.0 }) is none
+}
+
+// The radius of every circle in a rose, counting both of each pair.
+fn rose_radii(petals: Petals, min_pane: F64) -> List<F64> {
+  parts = divide(:circle(90.0), Motif { petals }, Sizes { bar: 2.0, min_pane }) else []
+  var radii = List<F64>()
+  for part in parts {
+    :circle(radius) = part.outline else continue
+    radii.grow_by(if part.spot is :paired(_) { 2 } else { 1 }, radius.round_to(3))
+  }
+
+  radii.sorted_by(radius => -radius)
+}
+
+test "a circle becomes a rose if its petals have room for foils" {
+  expect rose_radii(8, 20.0) == [40.182] + List.filled(8, 24.909)
+  expect rose_radii(8, 25.0) == List.filled(7, 30.0)
+  expect rose_radii(8, 27.0) == []
+}
+
+test "the gaps of a rose are filled alike all the way around" (petals: Petals) {
+  radii = rose_radii(petals, 1.0)
+  expect radii.size > 5 * petals
+  for radius in radii {
+    expect radii.count(other => other == radius) % petals == 0 or radius == radii[0]
+  }
 }

@@ -56,6 +56,14 @@ pub fn Piece.raised(self, height: F64) -> Piece {
   Piece { ..self, place: Place { ..@place, at: point(@place.at.x, @place.at.y + height) } }
 }
 
+// The piece's mirror image in y = 0.
+pub fn Piece.inverted(self) -> Piece {
+  Piece {
+    ..self,
+    place: Place { at: point(@place.at.x, -@place.at.y), up: point(@place.up.x, -@place.up.y) },
+  }
+}
+
 // Carries the piece along with the origin, as that moves to `place`.
 pub fn Piece.moved(self, place: Place) -> Piece {
   turn = Place { ..place, at: point(0.0, 0.0) }

@@ -1,6 +1,9 @@
 // The choices that give a window its character.
 import ./foil { Lobes }
 
+// The number of circles around a rose. It's even, so that one is at the top and one at the bottom.
+pub type Petals = Int where it == 6 or it == 8 or it == 10
+
 // How the openings at one level are subdivided, where there's room.
 pub data Motif {
   lights: Int where 2 <= it <= 3 = 2,
@@ -8,6 +11,7 @@ pub data Motif {
   // How far the lights spring below their arch, in its half-widths. More makes a larger circle.
   drop: F64 where 0.0 <= it <= 1.0 = 0.4,
   lobes: Lobes = 4,
+  petals: Petals = 6,
 }
 
 // The levels use the motifs in turn. Nothing else is chosen as a window is designed, so openings

@@ -1,11 +1,8 @@
 // Designs a window, by subdividing its openings until the bars leave no room for more.
-import ./division { Sizes, Spot }
+import ./division { Sizes, Spot, taper }
 import ./geometry { Arch }
 import ./piece { Outline, Piece, Window }
 import ./style { Style }
-
-// Each level's bars are this share of the thickness of those a level up.
-const taper = 0.6
 
 // The opening inside a bar, or none if it's a shape that's never subdivided.
 fn opening_inside(outline: Outline, bar: F64) -> Outline? {
@@ -20,6 +17,7 @@ fn opening_inside(outline: Outline, bar: F64) -> Outline? {
 fn put(pieces: [Piece], spot: Spot) -> List<Piece> {
   match spot {
     :centred(height) => pieces.map(piece => piece.raised(height))
+    :hanging(height) => pieces.map(piece => piece.inverted().raised(height))
     :paired(place) => {
       right = pieces.map(piece => piece.moved(place))
       right + right.map(piece => piece.mirrored())
@@ -30,12 +28,11 @@ fn put(pieces: [Piece], spot: Spot) -> List<Piece> {
 // Returns all the tracery in an opening. `level` and `sizes` are those of its thickest bars.
 fn subdivide(opening: Outline, level: Size, sizes: Sizes, style: Style) -> List<Piece> {
   parts = division.divide(opening, style.motif(level), sizes) else return []
-  finer = Sizes { ..sizes, bar: sizes.bar * taper }
   var pieces: List<Piece> = [Piece { outline: opening, role: :rim, level, bar: sizes.bar }]
   for part in parts {
     var contents: List<Piece> = [Piece { outline: part.outline, level, bar: sizes.bar }]
     if opening_inside(part.outline, sizes.bar) is some(inner) {
-      contents += subdivide(inner, level + 1, finer, style)
+      contents += subdivide(inner, level + 1, sizes.finer(), style)
     }
 
     pieces += put(contents, part.spot)
