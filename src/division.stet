@@ -28,7 +28,7 @@ pub data Part { outline: Outline, spot: Spot }
 
 // Lights follow their arch up to this pointedness. Sharper ones would leave a circle only their
 // tips to rest on.
-const sharpest_light = 1.4
+const sharpest_light = 1.2
 
 fn upright(x: F64, y: F64) -> Spot {
   if x == 0.0 { :centred(y) } else { :paired(Place { ..origin, at: point(x, y) }) }
@@ -39,10 +39,10 @@ fn circles_in(edges: [Edge], sizes: Sizes) -> List<Circle> {
 }
 
 // A row of `count` lights, with circles above them. Returns none if there's no room for a circle.
-fn lights_and_circles(arch: Arch, count: Int, drop_share: F64, sizes: Sizes) -> List<Part>? {
+fn lights_and_circles(arch: Arch, count: Int, motif: Motif, sizes: Sizes) -> List<Part>? {
   half_width = arch.half_width / F64(count)
-  pointedness = min(arch.offset / arch.half_width, sharpest_light)
-  drop = drop_share * min(arch.half_width, arch.legs / 2.0)
+  pointedness = min(arch.offset / arch.half_width, sharpest_light) + motif.sharpening
+  drop = motif.drop * min(arch.half_width, arch.legs / 2.0)
   light = Arch { half_width, offset: half_width * pointedness, legs: arch.legs - drop }
 
   var parts = List<Part>(), head: List<Edge> = [:axis]
@@ -109,7 +109,7 @@ fn alone(outline: Outline) -> List<Part> { [Part { outline, spot: :centred(0.0) 
 fn arch_proposals(arch: Arch, motif: Motif, sizes: Sizes) -> List<List<Part>> {
   var found = List<List<Part>>()
   for count in reverse 2..=motif.lights {
-    if lights_and_circles(arch, count, motif.drop, sizes) is some(parts) { found.push(parts) }
+    if lights_and_circles(arch, count, motif, sizes) is some(parts) { found.push(parts) }
   }
 
   // The cusps have to leave a bar's width of glass between them.

@@ -6,7 +6,7 @@ import ./division { Sizes }
 import ./opening { Length }
 import ./path { Precision }
 import ./piece { Window }
-import ./style { Style }
+import ./style
 import ./svg
 import ./tracery
 
@@ -16,6 +16,7 @@ data Options {
   openings: Openings,
   pane: Length,    // the smallest useful pane
   bar: Length,     // the thickness of the main bars
+  seed: Int = 1,   // chooses the family of designs
   out: cli.File?,  // where to save the SVG, in place of printing it
 }
 
@@ -31,13 +32,14 @@ fn report_error(exit_code: u8, message: Str) -> u8 {
 
 fn main() -> u8 {
   options = cli.read<Options>("tracery") catch e { return cli.report(e) }
+  sizes = Sizes { bar: options.bar, min_pane: options.pane }
   var windows = List<Window>()
-  for text in options.openings {
+  for index, text in options.openings {
     arch = opening.parse(text).arch() catch problem {
       return report_error(2, "opening {text}: {problem.message()}")
     }
 
-    windows.push(tracery.design(arch, Sizes { bar: options.bar, min_pane: options.pane }, Style {}))
+    windows.push(tracery.design(arch, sizes, style.for_window(options.seed, index)))
   }
 
   picture = svg.draw_row(windows, Precision.to_show(min(options.bar, options.pane)))

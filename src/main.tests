@@ -49,3 +49,23 @@ test "a picture that can't be saved is reported" with scenarios {
     expect run.exit_code == 1 and run.stderr.contains("couldn't write the picture")
   })
 }
+
+// The drawing of each window, without its position in the row.
+fn drawings(arguments: Str) -> List<Text> {
+  picture = run_command(arguments).stdout
+  windows = picture.split_text("<g class='window'").list()
+  windows[1..].map(window => (window.cut('\n').1 else "").trim_suffix("</svg>\n"))
+}
+
+test "equal openings get different windows, and the same command draws the same row"
+    with scenarios {
+  with_tool(() => {
+    opening = each("240x520", "240x208", "240x120:0")
+    command = "--pane 20 --bar 6" + " {opening}".repeat(8)
+    row = drawings(command)
+    expect Set.of(row).size == 8
+    expect drawings(command) == row
+    expect drawings("{command} --seed 2") != row
+    expect drawings("{command} 100x300")[..8] == row
+  })
+}
