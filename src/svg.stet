@@ -1,5 +1,6 @@
 // Draws a row of windows on one sill line, in the designer's own units.
 import markup
+import ./glass
 import ./path { Precision, path_data }
 import ./piece { Piece, Window }
 
@@ -12,17 +13,9 @@ const face_share = 0.72
 
 fn thickness_text(thickness: F64) -> Text { Precision.to_show(thickness).text(thickness) }
 
-fn glass_color(piece: Piece) -> Str {
-  if piece.role is :rim { return "#a3202c" }
-  match piece.outline {
-    :arch(_) | :cusped(_) => "#1f4796"
-    :circle(_) | :foil(_) => "#e2a72e"
-  }
-}
-
 fn draw_glass(window: Window, precision: Precision) -> Html {
   panes: List<Html> = window.pieces.map(piece => {
-    "<path fill='{glass_color(piece)}' d='{path_data(piece, precision)}'/>\n"
+    "<path fill='{glass.fill(piece)}' d='{path_data(piece, precision)}'/>\n"
   })
 
   "<g class='glass'>\n{panes}</g>\n"
@@ -93,7 +86,7 @@ pub fn draw_row(windows: [Window], precision: Precision) -> Text {
   document: Html = """
     <svg xmlns='http://www.w3.org/2000/svg' viewBox='0 {top} {width} {height}'>
     <title>Gothic window tracery</title>
-    <rect fill='{wall_color}' y='{top}' width='{width}' height='{height}'/>
+    {glass.definitions()}<rect fill='{wall_color}' y='{top}' width='{width}' height='{height}'/>
     {drawn}</svg>
 
     """
