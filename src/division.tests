@@ -1,3 +1,6 @@
+import ./opening { parse }
+import ./style
+
 const equilateral = Outline.arch(Arch { half_width: 120.0, offset: 120.0, legs: 300.0 })
 
 // The x of each light in the middle and the right half.
@@ -67,5 +70,19 @@ test "the gaps of a rose are filled alike all the way around" (petals: Petals) {
   expect radii.size > 5 * petals
   for radius in radii {
     expect radii.count(other => other == radius) % petals == 0 or radius == radii[0]
+  }
+}
+
+// The jamb was once taken for a circle here, and the filling never ended.
+test "tiny circles along a jamb stay inside their arch" {
+  arch = parse("240x240").arch()
+  parts = divide(:arch(arch), style.for_window(1, 0).motif(1), Sizes {
+    bar: 0.0001,
+    min_pane: 0.16,
+  }) else panic("there's room")
+
+  expect parts.size > 1000
+  for part in parts {
+    if part.spot is :paired(place) { expect 0.0 < place.at.x < 120.0 }
   }
 }

@@ -8,10 +8,14 @@ import ./tangent { Edge, circles_touching, stays_clear, touches }
 // A circle, and the positions in its gap of the three edges that support it.
 data Seat { circle: Circle, supports: [Size; 3] }
 
-// Three edges can also hold a circle on their far side, which meets them in clockwise order.
+// Three edges can also hold a circle on their far side, which meets them in clockwise order. If
+// they all touch one jamb, rounding turns that into an enormous circle, which meets them in one
+// direction and in no real order. So the turn has to be more than rounding could make.
+const least_turn = 1e-12
+
 fn is_on_near_side(circle: Circle, edges: [Edge; 3]) -> Bool {
   first = edges[0].contact(circle)
-  (edges[1].contact(circle) - first).cross(edges[2].contact(circle) - first) > 0.0
+  (edges[1].contact(circle) - first).cross(edges[2].contact(circle) - first) > least_turn
 }
 
 fn largest_seat(gap: [Edge]) -> Seat? {

@@ -41,9 +41,20 @@ pub fn Edge.contact(self, circle: Circle) -> Point {
   }
 }
 
+fn Edge.is_facing(self, centre: Point) -> Bool {
+  match self {
+    :inside(arc) => (centre - arc.circle.centre).length() < arc.circle.radius
+    :outside(arc) => (centre - arc.circle.centre).length() > arc.circle.radius
+    :jamb(x) => centre.x < x
+    :axis => centre.x >= 0.0
+  }
+}
+
 // Whether the circle reaches the edge itself, and not just the circle or line that it's part of.
+// The side matters: where two edges touch, every circle tucked inside one of them there would
+// otherwise touch both.
 pub fn touches(circle: Circle, edge: Edge) -> Bool {
-  edge.clearance(circle).abs() <= edge.slack(circle)
+  edge.is_facing(circle.centre) and edge.clearance(circle).abs() <= edge.slack(circle)
 }
 
 pub fn stays_clear(circle: Circle, edge: Edge) -> Bool {

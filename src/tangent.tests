@@ -65,3 +65,12 @@ test "a circle is found again from three that were drawn against it" (
 
   expect has_near(circles_touching(edges), hidden)
 }
+
+test "a circle on the wrong side of an arc doesn't touch it" {
+  ring = Arc { circle: disc(0.0, 0.0, 3.0) }
+  expect touches(disc(0.0, 2.0, 1.0), :inside(ring))
+    and touches(disc(0.0, 4.0, 1.0), :outside(ring))
+  expect not touches(disc(0.0, 2.0, 1.0), :outside(ring))
+  expect not touches(disc(0.0, 4.0, 1.0), :inside(ring))
+  expect not touches(disc(3.0, -1.0, 1.0), :jamb(2.0))
+}
