@@ -3,6 +3,7 @@ import cli
 import io
 import system
 import ./division { Sizes }
+import ./geometry { Arch }
 import ./opening { Length }
 import ./path { Precision }
 import ./piece { Window }
@@ -30,12 +31,18 @@ fn report_error(exit_code: u8, message: Str) -> u8 {
   io.report(exit_code, "tracery: {system.unquoted_line(message)}")
 }
 
+fn read_arch(text: Str, min_pane: Length) -> Arch {
+  given = opening.parse(text)
+  given.check_detail(min_pane)
+  given.arch()
+}
+
 fn main() -> u8 {
   options = cli.read<Options>("tracery") catch e { return cli.report(e) }
   sizes = Sizes { bar: options.bar, min_pane: options.pane }
   var windows = List<Window>()
   for index, text in options.openings {
-    arch = opening.parse(text).arch() catch problem {
+    arch = read_arch(text, options.pane) catch problem {
       return report_error(2, "opening {text}: {problem.message()}")
     }
 

@@ -69,3 +69,11 @@ test "equal openings get different windows, and the same command draws the same 
     expect drawings("{command} 100x300")[..8] == row
   })
 }
+
+test "a pane is refused if more than a thousand would fit across" with scenarios {
+  with_tool(() => {
+    expect run_command("--pane 0.25 --bar 100 250x500").exit_code == 0
+    expect run_command("--pane 0.25 --bar 100 251x500")
+      == refusal("opening 251x500: it's more than 1000 times as wide as the smallest pane")
+  })
+}

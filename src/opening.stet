@@ -5,15 +5,19 @@ import ./geometry { Arch }
 pub type Length = F64 where 1e-6 <= it <= 1e9, "has to be from 0.000001 to 1000000000"
 pub type Pointedness = F64 where 0.0 <= it <= 10.0
 
+// A picture grows with the square of this. At the limit, one window can take hundreds of megabytes.
+const most_panes_across = 1000.0
+
 pub data Opening { width: Length, height: Length, pointedness: Pointedness = 1.0 }
 
-pub type Problem = malformed | bad_length | bad_pointedness | too_low(F64)
+pub type Problem = malformed | bad_length | bad_pointedness | too_low(F64) | too_detailed
 
 pub fn Problem.message(self) -> Text {
   match self {
     :malformed => "expected WIDTHxHEIGHT or WIDTHxHEIGHT:POINTEDNESS, such as 240x520:1.5"
     :bad_length => "the width and the height have to be from 0.000001 to 1000000000"
     :bad_pointedness => "the pointedness has to be from 0 to 10"
+    :too_detailed => "it's more than {most_panes_across} times as wide as the smallest pane"
     :too_low(rise) => "it's too low for its arch, which alone is {rise} high"
   }
 }
@@ -40,6 +44,10 @@ pub fn Opening.arch(self) -> Arch {
   head = Arch { half_width, offset: half_width * @pointedness, legs: 0.0 }
   if head.rise() > @height { fail Problem.too_low(head.rise()) }
   Arch { ..head, legs: @height - head.rise() }
+}
+
+pub fn Opening.check_detail(self, min_pane: Length) {
+  if @width > most_panes_across * min_pane { fail Problem.too_detailed }
 }
 
 expect parse("240x520") == Opening { width: 240.0, height: 520.0, pointedness: 1.0 }
