@@ -86,3 +86,15 @@ test "tiny circles along a jamb stay inside their arch" {
     if part.spot is :paired(place) { expect 0.0 < place.at.x < 120.0 }
   }
 }
+
+// A circle inside the side light once passed as resting on both the jamb and the arc above it.
+test "an arch with almost no legs has no circle inside a light" {
+  arch = parse("1243.827413483308x1805.937885438034:3.716143307475649").arch()
+  sizes = Sizes { bar: 19.272383546734012, min_pane: 125.2975640292092 }
+  parts = divide(:arch(arch), style.for_window(16, 1).motif(1), sizes) else panic("there's room")
+  for part in parts {
+    if part.outline is :circle(radius) and part.spot is :paired(place) {
+      expect place.at.y > radius
+    }
+  }
+}

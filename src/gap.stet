@@ -2,20 +2,22 @@
 //
 // A gap is the list of edges around it, counterclockwise. A circle that touches three of them
 // splits it into three smaller gaps, which are filled in the same way.
+import arrays
 import ./geometry { Arc, Circle }
 import ./tangent { Edge, circles_touching, stays_clear, touches }
 
 // A circle, and the positions in its gap of the three edges that support it.
 data Seat { circle: Circle, supports: [Size; 3] }
 
-// Three edges can also hold a circle on their far side, which meets them in clockwise order. If
-// they all touch one jamb, rounding turns that into an enormous circle, which meets them in one
-// direction and in no real order. So the turn has to be more than rounding could make.
-const least_turn = 1e-12
+// Contacts that are less than this many radians apart are one contact. That happens where a jamb
+// runs into its arc, and where rounding turns a straight jamb into an enormous circle.
+const least_spread = 1e-3
 
-fn is_on_near_side(circle: Circle, edges: [Edge; 3]) -> Bool {
-  first = edges[0].contact(circle)
-  (edges[1].contact(circle) - first).cross(edges[2].contact(circle) - first) > least_turn
+// Whether the circle is held at three different points, in counterclockwise order. Three edges can
+// also hold a circle on their far side, but it meets them in clockwise order.
+fn is_seated(circle: Circle, edges: [Edge; 3]) -> Bool {
+  [a, b, c] = arrays.map(edges, edge => edge.contact(circle))
+  [b - a, c - b, a - c].all(side => side.length() > least_spread) and (b - a).cross(c - a) > 0.0
 }
 
 fn largest_seat(gap: [Edge]) -> Seat? {
@@ -25,7 +27,7 @@ fn largest_seat(gap: [Edge]) -> Seat? {
       for k in j + 1..gap.size {
         edges = [gap[i], gap[j], gap[k]]
         for circle in circles_touching(edges) {
-          if is_on_near_side(circle, edges) and gap.all(edge => stays_clear(circle, edge)) {
+          if is_seated(circle, edges) and gap.all(edge => stays_clear(circle, edge)) {
             seats.push(Seat { circle, supports: [i, j, k] })
           }
         }
