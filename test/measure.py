@@ -1,0 +1,182 @@
+#!/usr/bin/env python3
+"""Measures the SVG that the built program writes, and checks the rules in NOTES.md against it.
+
+It knows only the drawn paths, and shares no formula with the program.
+"""
+import cmath
+import math
+import os
+import random
+import re
+import subprocess
+import xml.etree.ElementTree as xml
+
+SVG = "{http://www.w3.org/2000/svg}"
+
+
+class Segment:
+    """A line, or an arc if it has a radius. Points are complex numbers, with y pointing up."""
+
+    def __init__(self, start, end, radius=None):
+        self.start, self.end, self.radius = start, end, radius
+        if radius:
+            half = (end - start) / 2
+            self.centre = start + half + 1j * half / abs(half) * math.sqrt(radius**2 - abs(half) ** 2)
+
+    def nearest(self, target):
+        if not self.radius:
+            run = self.end - self.start
+            share = ((target - self.start) / run).real if run else 0
+            return self.start + run * min(max(share, 0), 1)
+        first, toward = self.start - self.centre, target - self.centre
+        if toward and 0 <= cmath.phase(toward / first) <= cmath.phase((self.end - self.centre) / first):
+            return self.centre + toward / abs(toward) * self.radius
+        return min(self.start, self.end, key=lambda end: abs(end - target))
+
+
+class Shape:
+    def __init__(self, path, bar):
+        self.bar, self.is_rim = bar, path.get("fill").startswith("#")
+        self.segments, self.parts, self.rim = [], [], None
+        for command, rest in re.findall(r"([A-Za-z])([^A-Za-z]*)", path.get("d")):
+            assert command in "MLAZ", "a curve isn't a true arc"
+            numbers = [float(word) for word in rest.split()]
+            if command == "A":
+                assert numbers[0] == numbers[1] and numbers[2:5] == [0, 0, 0]
+            if command != "Z":
+                end = complex(numbers[-2], -numbers[-1])
+                if command != "M":
+                    self.segments.append(Segment(at, end, numbers[0] if command == "A" else None))
+                at = end
+        self.arcs = [segment for segment in self.segments if segment.radius]
+        self.is_light = len(self.arcs) < len(self.segments)
+        self.is_circle = not self.is_light and len(self.arcs) == 4
+        self.lobes = 0 if self.is_circle or len(self.arcs) == 2 else 3 if self.is_light else len(self.arcs) // 2
+        ends = [segment.start for segment in self.segments] + ([at] if self.is_light else [])
+        self.middle = sum(ends) / len(ends)
+        self.radius = self.arcs[0].radius
+        self.sill = self.segments[0].start.imag
+
+    def distance(self, target):
+        return min(abs(segment.nearest(target) - target) for segment in self.segments)
+
+    def holds(self, target):
+        if self.is_circle:
+            return abs(target - self.middle) < self.radius
+        if target.imag > self.arcs[0].start.imag:
+            return all(abs(target - arc.centre) <= arc.radius for arc in self.arcs)
+        return self.arcs[-1].end.real < target.real < self.arcs[0].start.real
+
+    def holds_pane(self, size):
+        """Whether a disc of this size fits clear of the bar, and in each lobe of a foil."""
+        if self.is_light:
+            centres = [complex(self.middle.real, self.sill + size / 2)]
+            if centres[0].imag > self.arcs[len(self.arcs) // 2].start.imag:
+                return False
+        else:
+            centres = [arc.centre for arc in self.arcs]
+        return all(self.distance(centre) >= (size + self.bar) / 2 for centre in centres)
+
+
+def read_window(group):
+    """Returns the frame. A subdivided shape has a rim, which has the parts."""
+    layers = [layer for layer in group.iter(SVG + "g") if layer.get("class") == "bars"]
+    drawn = {}
+    for level, layer in enumerate(reversed(layers)):
+        drawn.update({path.get("d"): (level, float(layer.get("stroke-width"))) for path in layer})
+    latest, rims = {}, {}
+    for path in group.find(SVG + "g[@class='glass']"):
+        level, bar = drawn[path.get("d")]
+        shape = Shape(path, bar)
+        if shape.is_rim:
+            rims[level] = latest[level - 1].rim = shape
+        else:
+            latest[level] = shape
+            if level > 0:
+                rims[level].parts.append(shape)
+    return latest[0]
+
+
+def everything_in(shape):
+    yield shape
+    for part in shape.rim.parts if shape.rim else []:
+        yield from everything_in(part)
+
+
+def check_circle(circle, rim, slack):
+    assert rim.holds(circle.middle), "a circle is outside its opening"
+    contacts = []
+    for other in [rim] + [part for part in rim.parts if part is not circle]:
+        assert other is rim or not other.holds(circle.middle), "a circle is inside its neighbour"
+        for segment in other.segments:
+            nearest = segment.nearest(circle.middle)
+            space = abs(nearest - circle.middle) - circle.radius
+            assert space > -slack, "a circle crosses an arc"
+            if space < slack and all(abs(nearest - known) > circle.radius / 20 for known in contacts):
+                contacts.append(nearest)
+    assert len(contacts) >= 3, "a circle doesn't touch three supports"
+
+
+def check_mirrored(shape, slack):
+    """Everything in an arch has a twin across that arch's own axis, with as many lobes."""
+    shapes = list(everything_in(shape))
+    for one in shapes:
+        image = complex(2 * shape.middle.real - one.middle.real, one.middle.imag)
+        twins = [other for other in shapes if abs(other.middle - image) < slack and other.bar == one.bar]
+        assert [twin.lobes for twin in twins] == [one.lobes], "mirrored openings differ"
+
+
+def check_window(frame, opening, bar, pane):
+    width, height, pointedness = opening
+    slack = 0.002 * min(bar, pane)
+    arc = frame.arcs[0]
+    assert abs(2 * arc.start.real - frame.bar - width) < slack, "the width is wrong"
+    assert abs(arc.radius - frame.bar / 2 - width / 2 * (1 + pointedness)) < slack, "the arc is wrong"
+    assert abs(frame.distance(complex(0, frame.sill + height)) - frame.bar / 2) < slack, "the height is wrong"
+    assert not frame.rim or abs(frame.rim.bar - bar) < slack, "the main bars are wrong"
+    for shape in everything_in(frame):
+        rim = shape.rim
+        if shape.is_light:
+            check_mirrored(shape, slack)
+        for part in rim.parts if rim else []:
+            assert part.bar < shape.bar, "the bars don't get thinner"
+            assert part.holds_pane(pane - 2 * slack), "a main pane is too small"
+            if part.is_circle:
+                check_circle(part, rim, slack)
+            elif not part.is_light:
+                for lobe in part.arcs:
+                    assert abs(abs(lobe.centre - rim.middle) + lobe.radius - rim.radius) < slack, "a lobe is loose"
+
+
+def check_row(openings, bar, pane, seed):
+    command = [os.environ["PROGRAM"], f"--bar={bar}", f"--pane={pane}", f"--seed={seed}"]
+    command += [f"{width}x{height}:{pointedness}" for width, height, pointedness in openings]
+    try:
+        picture = xml.fromstring(subprocess.run(command, check=True, stdout=subprocess.PIPE).stdout)
+        frames = [read_window(group) for group in picture.findall(SVG + "g[@class='window']")]
+        assert len(frames) == len(openings)
+        for frame, opening in zip(frames, openings):
+            check_window(frame, opening, bar, pane)
+    except Exception:
+        print("failed for:", *command[1:])
+        raise
+    return [shape for frame in frames for shape in everything_in(frame)]
+
+
+def random_opening(rng, scale):
+    width = scale * rng.uniform(0.3, 1)
+    pointedness = rng.choice([0, 1, 10, rng.uniform(0, 0.1), rng.uniform(0, 2), rng.uniform(0, 10)])
+    rise = width / 2 * math.sqrt(1 + 2 * pointedness)
+    return width, rise + width * rng.choice([1e-9, rng.uniform(0, 0.3), rng.uniform(0, 3)]), pointedness
+
+
+rng = random.Random(1)
+seen = check_row([(240, 520, 1)] * 3, bar=2, pane=5, seed=1)
+for seed in range(int(os.environ.get("ROWS", 80))):
+    scale = rng.choice([0.01, 3, 2400, 1e7])
+    openings = [random_opening(rng, scale) for _ in range(3)]
+    seen += check_row(openings, scale / 10 ** rng.uniform(0.8, 2.6), scale / 10 ** rng.uniform(0.5, 1.5), seed)
+
+# A program that subdivided nothing would pass all of the above.
+assert {shape.lobes for shape in seen} == {0, 3, 4, 5, 6, 7, 8}
+assert sum(shape.is_circle for shape in seen) > 3000
