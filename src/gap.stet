@@ -21,6 +21,11 @@ fn is_seated(circle: Circle, edges: [Edge; 3]) -> Bool {
 }
 
 fn largest_seat(gap: [Edge]) -> Seat? {
+  claim if result is some(seat) {
+    (every at in seat.supports { at < gap.size and touches(seat.circle, gap[at]) })
+      and every edge in gap { stays_clear(seat.circle, edge) }
+  }
+
   var seats = List<Seat>()
   for i in 0..gap.size {
     for j in i + 1..gap.size {
