@@ -26,9 +26,11 @@ pub type Spot =
 
 pub data Part { outline: Outline, spot: Spot }
 
-// Lights follow their arch up to this pointedness. Sharper ones would leave a circle only their
-// tips to rest on.
-const sharpest_light = 1.2
+// Lights follow their arch, but are never sharper than equilateral. A large circle would have only
+// their tips to rest on.
+fn light_pointedness(arch: Arch, motif: Motif) -> F64 {
+  0.75 * min(arch.offset / arch.half_width, 1.0) + motif.sharpening
+}
 
 fn upright(x: F64, y: F64) -> Spot {
   if x == 0.0 { :centred(y) } else { :paired(Place { ..origin, at: point(x, y) }) }
@@ -41,9 +43,12 @@ fn circles_in(edges: [Edge], sizes: Sizes) -> List<Circle> {
 // A row of `count` lights, with circles above them. Returns none if there's no room for a circle.
 fn lights_and_circles(arch: Arch, count: Int, motif: Motif, sizes: Sizes) -> List<Part>? {
   half_width = arch.half_width / F64(count)
-  pointedness = min(arch.offset / arch.half_width, sharpest_light) + motif.sharpening
   drop = motif.drop * min(arch.half_width, arch.legs / 2.0)
-  light = Arch { half_width, offset: half_width * pointedness, legs: arch.legs - drop }
+  light = Arch {
+    half_width,
+    offset: half_width * light_pointedness(arch, motif),
+    legs: arch.legs - drop,
+  }
 
   var parts = List<Part>(), head: List<Edge> = [:axis]
   for step in (count + 1) % 2..count by 2 {

@@ -29,9 +29,16 @@ test "two lights that spring level with their arch carry a circle as wide as eac
 
 test "an arch only gets cusps if its lights would fit but its circle wouldn't" {
   round = Arch { half_width: 120.0, offset: 0.0, legs: 300.0 }
-  expect divide(:arch(round), Motif { drop: 0.0 }, Sizes { bar: 10.0, min_pane: 69.9 })?.size == 2
-  expect divide(:arch(round), Motif { drop: 0.0 }, Sizes { bar: 10.0, min_pane: 70.1 })
-    == alone(:cusped(round))
+  expect divide(
+    :arch(round),
+    Motif { drop: 0.0, sharpening: 0.0 },
+    Sizes { bar: 10.0, min_pane: 69.9 },
+  )?.size == 2
+  expect divide(
+    :arch(round),
+    Motif { drop: 0.0, sharpening: 0.0 },
+    Sizes { bar: 10.0, min_pane: 70.1 },
+  ) == alone(:cusped(round))
 }
 
 test "a circle gets fewer lobes, and then none, as the smallest pane grows" {
@@ -97,4 +104,11 @@ test "an arch with almost no legs has no circle inside a light" {
       expect place.at.y > radius
     }
   }
+}
+
+test "the sharpest arch still gets lights and a circle" {
+  lancet = parse("200x600:10").arch()
+  motif = Motif { lights: each(2, 3), drop: each(0.0, 0.4, 1.0), sharpening: each(0.0, 0.25) }
+  parts = divide(:arch(lancet), motif, Sizes { bar: 8.0, min_pane: 28.0 }) else []
+  expect parts.any(part => part.outline is :circle(radius) and radius > 50.0)
 }

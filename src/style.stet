@@ -12,8 +12,8 @@ pub data Motif {
   // How far the lights spring below their arch, in its half-widths. More makes a larger circle.
   drop: F64 where 0.0 <= it <= 1.0 = 0.4,
 
-  // How much more pointed the lights are than their arch.
-  sharpening: F64 where 0.0 <= it <= 0.5 = 0.0,
+  // What's added to the pointedness that the lights take from their arch.
+  sharpening: F64 where 0.0 <= it <= 0.25 = 0.25,
   lobes: Lobes = 4,
   petals: Petals = 6,
 }

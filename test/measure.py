@@ -126,6 +126,21 @@ def check_mirrored(shape, slack):
         assert [twin.lobes for twin in twins] == [one.lobes], "mirrored openings differ"
 
 
+def check_no_room_left(light, pane):
+    """The head of a light has no large blank on its axis, and no wide light is left whole."""
+    parts = light.rim.parts if light.rim else []
+    if len(parts) < 2:
+        width = 2 * (light.arcs[0].start.real - light.middle.real)
+        assert light.lobes or width < 4 * (pane + light.bar), "a wide light isn't subdivided"
+        return
+    low, apex = parts[0].arcs[0].start.imag, light.rim.arcs[0].end
+    for step in range(40):
+        spot = complex(apex.real, low + (apex.imag - low) * step / 40)
+        if not any(part.holds(spot) for part in parts):
+            blank = 2 * min(shape.distance(spot) for shape in parts + [light.rim])
+            assert blank < 1.5 * (pane + light.rim.bar), "there's room for another circle"
+
+
 def check_window(frame, opening, bar, pane):
     width, height, pointedness = opening
     slack = 0.002 * min(bar, pane)
@@ -138,6 +153,7 @@ def check_window(frame, opening, bar, pane):
         rim = shape.rim
         if shape.is_light:
             check_mirrored(shape, slack)
+            check_no_room_left(shape, pane)
         for part in rim.parts if rim else []:
             assert part.bar < shape.bar, "the bars don't get thinner"
             assert part.holds_pane(pane - 2 * slack), "a main pane is too small"
