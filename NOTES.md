@@ -16,3 +16,19 @@
 4. The bars are thinner at each level.
 5. Each window fits the width, height and pointedness that I gave, and its curves are true arcs.
 6. The windows in a row are related but not identical, and the same command draws the same row.
+
+## Other rules
+- It's the centre lines of the bars that touch, so tangent bars merge into one piece of stone.
+- The frame stands outside the opening, and is the main bars' thickness divided by 0.6.
+- Each level adds its own bar around the opening that it subdivides, so a main mullion is a bundle
+  that's thicker than `--bar`.
+- An arch gets two or three lights only if a circle fits above them too. Otherwise it gets a
+  three-lobed head, if its legs are at least a pane high and the cusps leave a bar's width between them.
+- A circle becomes a rose if each petal can hold a foil. Otherwise it gets a foil, with fewer lobes
+  if it needs them, or stays plain.
+- An opening with no room for lights and a circle is still drawn, even if it's smaller than `--pane`.
+  Equal openings of that kind look identical.
+- An opening that's lower than its own arch is refused, and so is a length outside 0.000001 to
+  1000000000.
+- A window's design depends on the seed and its position in the row, so adding one at the end leaves
+  the others as they were.
