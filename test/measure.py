@@ -188,7 +188,7 @@ def random_opening(rng, scale):
 
 rng = random.Random(1)
 seen = check_row([(240, 520, 1)] * 3, bar=2, pane=5, seed=1)
-for seed in range(int(os.environ.get("ROWS", 80))):
+for seed in range(int(os.environ.get("ROWS", 500))):
     scale = rng.choice([0.01, 3, 2400, 1e7])
     openings = [random_opening(rng, scale) for _ in range(3)]
     seen += check_row(openings, scale / 10 ** rng.uniform(0.8, 2.6), scale / 10 ** rng.uniform(0.5, 1.5), seed)
