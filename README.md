@@ -35,7 +35,7 @@ and crosses none of them, to within a billionth of the edge's radius.
   circle, including a rose's hub and petals, touches three supports and crosses nothing; that panes
   are large enough; that mirrored lobes match; that bars get thinner; that each window has the size
   that was asked for; and that no large blank is left on the axis of an arch.
-- Equal openings get different windows, and the same command draws the same row.
+- Equal openings with room for tracery get different windows, and the same command draws the same row.
 
 ## The code
 In src/, `tangent` solves for one circle, `gap` fills a gap with them, `division` subdivides one
