@@ -2,7 +2,6 @@
 //
 // A gap is the list of edges around it, counterclockwise. A circle that touches three of them
 // splits it into three smaller gaps, which are filled in the same way.
-import arrays
 import ./geometry { Arc, Circle }
 import ./tangent { Edge, circles_touching, stays_clear, touches }
 
@@ -16,7 +15,7 @@ const least_spread = 1e-3
 // Whether the circle is held at three different points, in counterclockwise order. Three edges can
 // also hold a circle on their far side, but it meets them in clockwise order.
 fn is_seated(circle: Circle, edges: [Edge; 3]) -> Bool {
-  [a, b, c] = arrays.map(edges, edge => edge.contact(circle))
+  (a, b, c) = (edges[0].contact(circle), edges[1].contact(circle), edges[2].contact(circle))
   [b - a, c - b, a - c].all(side => side.length() > least_spread) and (b - a).cross(c - a) > 0.0
 }
 

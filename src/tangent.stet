@@ -1,6 +1,5 @@
 // Solves for the circles that touch three edges, which is the problem of Apollonius. Tracery is
 // symmetric, so the edges are those of an opening's right half, and its axis is x = 0.
-import arrays
 import vectors { vec3 }
 import ./geometry { Arc, Circle, Point, point }
 
@@ -95,7 +94,7 @@ fn condition(edge: Edge, base: Circle, is_centred: Bool) -> Plane {
 
 // Two planes meet in a line, and touching the base circle is a quadratic along it. If there's no
 // solution, the answers aren't finite.
-fn intersect(base: Circle, first: Plane, second: Plane) -> [Circle; 2] {
+fn intersect(base: Circle, first: Plane, second: Plane) -> List<Circle> {
   along = first.normal.cross(second.normal)
   start = (
     second.normal.cross(along) * first.distance + along.cross(first.normal) * second.distance
@@ -107,7 +106,7 @@ fn intersect(base: Circle, first: Plane, second: Plane) -> [Circle; 2] {
 
   // This form of the roots doesn't cancel, and still works when `a` is 0.
   q = -(half_b + (half_b * half_b - a * c).sqrt().copysign(half_b))
-  arrays.map([q / a, c / q], root => {
+  [q / a, c / q].map(root => {
     found = start + along * root
     Circle { centre: base.centre + found.xy(), radius: found.z }
   })

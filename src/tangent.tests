@@ -57,13 +57,13 @@ test "a circle is found again from three that were drawn against it" (
   turns: [u8; 3],
 ) {
   hidden = disc(7.0, -3.0, 5.0)
-  edges = arrays.map([0, 1, 2], i => {
+  edges = [0, 1, 2].map(i => {
     radius = 1.0 + F64(radii[i])
     angle = 2.0 * F64(i) + F64(turns[i]) / 256.0
     around(Circle { centre: hidden.centre + direction(angle) * (hidden.radius + radius), radius })
   })
 
-  expect has_near(circles_touching(edges), hidden)
+  expect has_near(circles_touching([edges[0], edges[1], edges[2]]), hidden)
 }
 
 test "a circle on the wrong side of an arc doesn't touch it" {
