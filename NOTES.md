@@ -12,7 +12,7 @@
 ## Rules that must always hold
 1. Every circle touches the arcs that support it, and crosses no arc.
 2. An opening is subdivided only if all the main panes that result are at least my smallest pane.
-3. Mirrored openings have exactly the same number of lobes.
+3. Mirrored openings are mirror images, with exactly the same number of lobes.
 4. The bars are thinner at each level.
 5. Each window fits the width, height and pointedness that I gave, and its curves are true arcs.
 6. The windows in a row are related but not identical, and the same command draws the same row.
@@ -25,7 +25,7 @@
 - An arch gets two or three lights only if a circle fits above them too. Otherwise it gets a
   three-lobed head, if its legs are at least a pane high and the cusps leave a bar's width between them.
 - A circle becomes a rose if each petal can hold a foil. Otherwise it gets a foil, with fewer lobes
-  if it needs them, or stays plain.
+  if it needs them, or stays plain. The foils around a rose's hub each point a lobe away from it.
 - An opening with no room for lights and a circle is still drawn, even if it's smaller than `--pane`.
   Equal openings of that kind look identical.
 - An opening that's lower than its own arch is refused, and so is a length outside 0.000001 to

@@ -1,6 +1,6 @@
 // Designs a window, by subdividing its openings until the bars leave no room for more.
 import ./division { Sizes, Spot, taper }
-import ./geometry { Arch }
+import ./geometry { Arch, Point }
 import ./piece { Outline, Piece, Window }
 import ./style { Style }
 
@@ -17,11 +17,14 @@ spec fn are_opposite(a: F64, b: F64) -> Bool {
   identical(a, -b) or identical(b, -a) or (a == 0.0 and b == 0.0)
 }
 
-// The same outline includes the same number of lobes.
+spec fn are_mirrored(a: Point, b: Point) -> Bool { are_opposite(a.x, b.x) and identical(a.y, b.y) }
+
+// Twins are mirror images: they stand at mirrored points, and lean opposite ways. The same outline
+// includes the same number of lobes.
 spec fn are_twins(a: Piece, b: Piece) -> Bool {
-  identical(a.outline, b.outline)
-    and are_opposite(a.place.at.x, b.place.at.x)
-    and identical(a.place.at.y, b.place.at.y)
+  identical((a.outline, a.role, a.level, a.bar), (b.outline, b.role, b.level, b.bar))
+    and are_mirrored(a.place.at, b.place.at)
+    and are_mirrored(a.place.up, b.place.up)
 }
 
 // Every piece has a twin across x = 0. One that's on that line is its own twin.

@@ -36,7 +36,8 @@ class Segment:
 
 class Shape:
     def __init__(self, path, bar):
-        self.bar, self.is_rim = bar, path.get("fill").startswith("#")
+        self.bar, self.fill = bar, path.get("fill")
+        self.is_rim = self.fill.startswith("#")
         self.segments, self.parts, self.rim = [], [], None
         for command, rest in re.findall(r"([A-Za-z])([^A-Za-z]*)", path.get("d")):
             assert command in "MLAZ", "a curve isn't a true arc"
@@ -118,12 +119,29 @@ def check_circle(circle, rim, slack):
 
 
 def check_mirrored(shape, slack):
-    """Everything in an arch has a twin across that arch's own axis, with as many lobes."""
+    """Everything in an arch has its mirror image across that arch's own axis, with as many lobes."""
+
+    def image(point):
+        return complex(2 * shape.middle.real - point.real, point.imag)
+
     shapes = list(everything_in(shape))
     for one in shapes:
-        image = complex(2 * shape.middle.real - one.middle.real, one.middle.imag)
-        twins = [other for other in shapes if abs(other.middle - image) < slack and other.bar == one.bar]
+        middle = image(one.middle)
+        twins = [other for other in shapes if abs(other.middle - middle) < slack and other.bar == one.bar]
         assert [twin.lobes for twin in twins] == [one.lobes], "mirrored openings differ"
+        assert twins[0].fill == one.fill, "mirrored openings have different glass"
+        assert abs(twins[0].radius - one.radius) < slack, "mirrored openings have different arcs"
+        for segment in one.segments:
+            assert twins[0].distance(image(segment.end)) < slack, "a twin isn't a mirror image"
+
+
+def check_facing_outward(rose, slack):
+    """Each foil around a rose's hub has a lobe that points straight away from the hub."""
+    for circle in rose.parts:
+        outward = circle.middle - rose.middle
+        if circle.rim and circle.rim.parts[0].lobes and abs(outward) > slack:
+            tip = circle.middle + outward / abs(outward) * circle.rim.radius
+            assert circle.rim.parts[0].distance(tip) < slack, "a foil in a rose is turned"
 
 
 def check_no_room_left(light, pane):
@@ -154,6 +172,8 @@ def check_window(frame, opening, bar, pane):
         if shape.is_light:
             check_mirrored(shape, slack)
             check_no_room_left(shape, pane)
+        elif rim and len(rim.parts) > 1:
+            check_facing_outward(rim, slack)
         for part in rim.parts if rim else []:
             assert part.bar < shape.bar, "the bars don't get thinner"
             assert part.holds_pane(pane - 2 * slack), "a main pane is too small"
