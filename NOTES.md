@@ -16,6 +16,7 @@
 4. The bars are thinner at each level.
 5. Each window fits the width, height and pointedness that I gave, and its curves are true arcs.
 6. The windows in a row are related but not identical, and the same command draws the same row.
+7. The windows stand apart on one sill line, in the order that I gave, and none is cut off.
 
 ## Other rules
 - It's the centre lines of the bars that touch, so tangent bars merge into one piece of stone.

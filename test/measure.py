@@ -159,9 +159,40 @@ def check_no_room_left(light, pane):
             assert blank < 1.5 * (pane + light.rim.bar), "there's room for another circle"
 
 
-def check_window(frame, opening, bar, pane):
+def read_box(rect):
+    """Returns left, top, right and bottom, with y pointing down as it does in an SVG."""
+    x, y, width, height = (float(rect.get(name, 0)) for name in ["x", "y", "width", "height"])
+    return x, y, x + width, y + height
+
+
+def check_layout(picture, groups, frames, slack):
+    """The windows stand apart and in order on one sill line, and the picture shows all of them."""
+    left, top, width, height = map(float, picture.get("viewBox").split())
+    right, bottom = left + width, top + height
+    assert read_box(picture.find(SVG + "rect")) == (left, top, right, bottom), "the wall isn't the whole picture"
+    taken, sill_lines, tops = left, [], []
+    for group, frame in zip(groups, frames):
+        x, y = map(float, re.fullmatch(r"translate\((\S+) (\S+)\)", group.get("transform")).groups())
+        sill_left, sill_top, sill_right, sill_bottom = read_box(group.find(SVG + "rect"))
+        reach = frame.arcs[0].start.real + frame.bar / 2
+        assert sill_left <= -reach and reach <= sill_right, "a frame overhangs its sill"
+        assert abs(sill_top + frame.sill) < slack and sill_top < sill_bottom, "a frame isn't on its sill"
+        assert x + sill_left > taken, "a window overlaps the last, or the picture's edge"
+        taken = x + sill_right
+        sill_lines.append(y + sill_top)
+        tops.append(y - frame.arcs[0].end.imag - frame.bar / 2)
+        assert y + sill_bottom < bottom, "a sill is cut off"
+    assert max(sill_lines) - min(sill_lines) < slack, "the windows aren't on one sill line"
+    assert top < min(tops) and taken < right, "a window is cut off"
+
+    # A huge picture would hold the windows too.
+    widths = [2 * frame.arcs[0].start.real + 2 * frame.bar for frame in frames]
+    assert width < 1.5 * sum(widths) and min(tops) - top < max(widths), "the picture is mostly wall"
+    assert bottom - sill_lines[0] < max(widths), "the picture is mostly wall"
+
+
+def check_window(frame, opening, bar, pane, slack):
     width, height, pointedness = opening
-    slack = 0.002 * min(bar, pane)
     arc = frame.arcs[0]
     assert abs(2 * arc.start.real - frame.bar - width) < slack, "the width is wrong"
     assert abs(arc.radius - frame.bar / 2 - width / 2 * (1 + pointedness)) < slack, "the arc is wrong"
@@ -187,12 +218,15 @@ def check_window(frame, opening, bar, pane):
 def check_row(openings, bar, pane, seed):
     command = [os.environ["PROGRAM"], f"--bar={bar}", f"--pane={pane}", f"--seed={seed}"]
     command += [f"{width}x{height}:{pointedness}" for width, height, pointedness in openings]
+    slack = 0.002 * min(bar, pane)
     try:
         picture = xml.fromstring(subprocess.run(command, check=True, stdout=subprocess.PIPE).stdout)
-        frames = [read_window(group) for group in picture.findall(SVG + "g[@class='window']")]
+        groups = picture.findall(SVG + "g[@class='window']")
+        frames = [read_window(group) for group in groups]
         assert len(frames) == len(openings)
+        check_layout(picture, groups, frames, slack)
         for frame, opening in zip(frames, openings):
-            check_window(frame, opening, bar, pane)
+            check_window(frame, opening, bar, pane, slack)
     except Exception:
         print("failed for:", *command[1:])
         raise
@@ -208,6 +242,10 @@ def random_opening(rng, scale):
 
 rng = random.Random(1)
 seen = check_row([(240, 520, 1)] * 3, bar=2, pane=5, seed=1)
+
+# One window alone, and a long row in which the tallest, the widest and a mere slit stand anywhere.
+seen += check_row([(240, 520, 1)], bar=6, pane=14, seed=1)
+seen += check_row([(1, 9, 10), (60, 900, 3), (400, 200, 0), (90, 200, 1)] * 3, bar=6, pane=14, seed=1)
 for seed in range(int(os.environ.get("ROWS", 500))):
     scale = rng.choice([0.01, 3, 2400, 1e7])
     openings = [random_opening(rng, scale) for _ in range(3)]
