@@ -15,6 +15,7 @@
 3. Mirrored openings are mirror images, with exactly the same number of lobes.
 4. The bars are thinner at each level.
 5. Each window fits the width, height and pointedness that I gave, and its curves are true arcs.
+   Each level's tracery stays inside the opening that it subdivides.
 6. The windows in a row are related but not identical, and the same command draws the same row.
 7. The windows stand apart on one sill line, in the order that I gave, and none is cut off.
 

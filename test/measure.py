@@ -23,6 +23,9 @@ class Segment:
             half = (end - start) / 2
             self.centre = start + half + 1j * half / abs(half) * math.sqrt(radius**2 - abs(half) ** 2)
 
+    def halfway(self):
+        return self.nearest((self.start + self.end) / 2)
+
     def nearest(self, target):
         if not self.radius:
             run = self.end - self.start
@@ -57,6 +60,7 @@ class Shape:
         self.middle = sum(ends) / len(ends)
         self.radius = self.arcs[0].radius
         self.sill = self.segments[0].start.imag
+        self.left, self.right = min(end.real for end in ends), max(end.real for end in ends)
 
     def distance(self, target):
         return min(abs(segment.nearest(target) - target) for segment in self.segments)
@@ -82,6 +86,10 @@ class Shape:
 def read_window(group):
     """Returns the frame. A subdivided shape has a rim, which has the parts."""
     layers = [layer for layer in group.iter(SVG + "g") if layer.get("class") == "bars"]
+    faces = [layer for layer in group.iter(SVG + "g") if layer.get("class") == "faces"]
+    for layer, face in zip(layers, faces, strict=True):
+        assert [path.get("d") for path in layer] == [path.get("d") for path in face], "a bar has no face"
+        assert 0.5 < float(face.get("stroke-width")) / float(layer.get("stroke-width")) < 1, "a face is wrong"
     drawn = {}
     for level, layer in enumerate(reversed(layers)):
         drawn.update({path.get("d"): (level, float(layer.get("stroke-width"))) for path in layer})
@@ -116,6 +124,27 @@ def check_circle(circle, rim, slack):
             if space < slack and all(abs(nearest - known) > circle.radius / 20 for known in contacts):
                 contacts.append(nearest)
     assert len(contacts) >= 3, "a circle doesn't touch three supports"
+
+
+def check_rim(shape, slack):
+    """The next level begins at the inner edge of the shape's bar."""
+    for segment in shape.rim.segments:
+        assert shape.holds(segment.halfway()), "a rim is outside its opening"
+        for point in [segment.start, segment.halfway(), segment.end]:
+            assert abs(shape.distance(point) - shape.bar / 2) < slack, "a rim doesn't follow its opening"
+
+
+def check_lights(lights, rim, slack):
+    """The lights stand on the sill, side by side from jamb to jamb, and stay under their arch."""
+    taken = rim.left
+    for light in sorted(lights, key=lambda light: light.left):
+        assert abs(light.left - taken) < slack, "the lights don't stand side by side"
+        assert abs(light.sill - rim.sill) < slack, "a light doesn't stand on the sill"
+        taken = light.right
+        for arc in light.arcs:
+            for point in [arc.halfway(), arc.end]:
+                assert rim.holds(point) or rim.distance(point) < slack, "a light crosses its arch"
+    assert abs(taken - rim.right) < slack, "the lights don't reach the jamb"
 
 
 def check_mirrored(shape, slack):
@@ -174,7 +203,7 @@ def check_layout(picture, groups, frames, slack):
     for group, frame in zip(groups, frames):
         x, y = map(float, re.fullmatch(r"translate\((\S+) (\S+)\)", group.get("transform")).groups())
         sill_left, sill_top, sill_right, sill_bottom = read_box(group.find(SVG + "rect"))
-        reach = frame.arcs[0].start.real + frame.bar / 2
+        reach = frame.right + frame.bar / 2
         assert sill_left <= -reach and reach <= sill_right, "a frame overhangs its sill"
         assert abs(sill_top + frame.sill) < slack and sill_top < sill_bottom, "a frame isn't on its sill"
         assert x + sill_left > taken, "a window overlaps the last, or the picture's edge"
@@ -186,7 +215,7 @@ def check_layout(picture, groups, frames, slack):
     assert top < min(tops) and taken < right, "a window is cut off"
 
     # A huge picture would hold the windows too.
-    widths = [2 * frame.arcs[0].start.real + 2 * frame.bar for frame in frames]
+    widths = [frame.right - frame.left + 2 * frame.bar for frame in frames]
     assert width < 1.5 * sum(widths) and min(tops) - top < max(widths), "the picture is mostly wall"
     assert bottom - sill_lines[0] < max(widths), "the picture is mostly wall"
 
@@ -194,12 +223,16 @@ def check_layout(picture, groups, frames, slack):
 def check_window(frame, opening, bar, pane, slack):
     width, height, pointedness = opening
     arc = frame.arcs[0]
-    assert abs(2 * arc.start.real - frame.bar - width) < slack, "the width is wrong"
+    assert abs(frame.right - frame.left - frame.bar - width) < slack, "the width is wrong"
     assert abs(arc.radius - frame.bar / 2 - width / 2 * (1 + pointedness)) < slack, "the arc is wrong"
     assert abs(frame.distance(complex(0, frame.sill + height)) - frame.bar / 2) < slack, "the height is wrong"
     assert not frame.rim or abs(frame.rim.bar - bar) < slack, "the main bars are wrong"
     for shape in everything_in(frame):
         rim = shape.rim
+        if rim:
+            check_rim(shape, slack)
+        if rim and shape.is_light:
+            check_lights([part for part in rim.parts if part.is_light], rim, slack)
         if shape.is_light:
             check_mirrored(shape, slack)
             check_no_room_left(shape, pane)
