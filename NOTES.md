@@ -18,9 +18,13 @@
    Each level's tracery stays inside the opening that it subdivides.
 6. The windows in a row are related but not identical, and the same command draws the same row.
 7. The windows stand apart on one sill line, in the order that I gave, and none is cut off.
+8. Subdividing goes on until the bars leave no room for more. No blank above the lights or in a rose
+   would hold another pane, either on the axis or as one of a mirrored pair.
 
 ## Other rules
 - It's the centre lines of the bars that touch, so tangent bars merge into one piece of stone.
+- A circle rests on the tip of a light only where there's no room for one between smooth edges.
+- Foils and three-lobed heads are never subdivided, and the scraps behind their cusps stay blank.
 - The frame stands outside the opening, and is the main bars' thickness divided by 0.6.
 - Each level adds its own bar around the opening that it subdivides, so a main mullion is a bundle
   that's thicker than `--bar`.

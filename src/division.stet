@@ -55,6 +55,7 @@ fn lights_and_circles(arch: Arch, count: Int, motif: Motif, sizes: Sizes) -> Lis
     at = point(F64(step) * half_width, -drop)
     parts.push(Part { outline: :arch(light), spot: upright(at.x, at.y) })
     if step > 0 { head.push(:outside(light.left_arc(at))) }
+    head.push(:tip(at + point(0.0, light.rise())))
     head.push(:outside(light.right_arc(at)))
   }
 

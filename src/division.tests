@@ -112,3 +112,23 @@ test "the sharpest arch still gets lights and a circle" {
   parts = divide(:arch(lancet), motif, Sizes { bar: 8.0, min_pane: 28.0 }) else []
   expect parts.any(part => part.outline is :circle(radius) and radius > 50.0)
 }
+
+// The blank beside the rose once stayed empty, since only arcs could support a circle.
+test "a circle rests on the tip of a light if the arcs beside it can't hold one" {
+  arch = parse("600x478:0").arch()
+  parts = divide(:arch(arch), style.for_window(81, 1).motif(1), Sizes { bar: 8.8, min_pane: 23.0 })
+    else panic("there's room")
+  Part { outline: :arch(light), spot: :paired(side) } = parts[0] else panic("two lights come first")
+  tip = side.at + point(0.0, light.rise())
+  expect parts.any(part => {
+    part.outline is :circle(radius)
+      and part.spot is :paired(place)
+      and radius > 40.0
+      and (place.at - tip).length().is_near(radius, 1e-9)
+  })
+}
+
+test "three lights carry a pair of circles between their arcs, and not one on the middle tip" {
+  parts = divide(equilateral, Motif { lights: 3 }, Sizes { bar: 2.0, min_pane: 10.0 }) else []
+  expect parts.first_where(part => part.outline is :circle(_))?.spot is some(:paired(_))
+}

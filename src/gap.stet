@@ -19,11 +19,13 @@ fn is_seated(circle: Circle, edges: [Edge; 3]) -> Bool {
   [b - a, c - b, a - c].all(side => side.length() > least_spread) and (b - a).cross(c - a) > 0.0
 }
 
-fn largest_seat(gap: [Edge]) -> Seat? {
-  claim if result is some(seat) {
-    (every at in seat.supports { at < gap.size and touches(seat.circle, gap[at]) })
-      and every edge in gap { stays_clear(seat.circle, edge) }
-  }
+spec fn is_supported(seat: Seat, gap: [Edge]) -> Bool {
+  every at in seat.supports { at < gap.size and touches(seat.circle, gap[at]) }
+}
+
+// Returns the circles that three of the gap's edges hold. They may cross its other edges.
+fn seats_in(gap: [Edge]) -> List<Seat> {
+  claim every seat in result { is_supported(seat, gap) }
 
   var seats = List<Seat>()
   for i in 0..gap.size {
@@ -31,15 +33,26 @@ fn largest_seat(gap: [Edge]) -> Seat? {
       for k in j + 1..gap.size {
         edges = [gap[i], gap[j], gap[k]]
         for circle in circles_touching(edges) {
-          if is_seated(circle, edges) and gap.all(edge => stays_clear(circle, edge)) {
-            seats.push(Seat { circle, supports: [i, j, k] })
-          }
+          if is_seated(circle, edges) { seats.push(Seat { circle, supports: [i, j, k] }) }
         }
       }
     }
   }
 
-  seats.max_by(seat => seat.circle.radius)
+  seats
+}
+
+// Returns the seat to fill next. That's the largest, except that a circle is only balanced on a
+// light's tip when there's no room for one that rests on smooth edges.
+fn best_seat(gap: [Edge], is_large_enough: fn(F64) -> Bool) -> Seat? {
+  claim if result is some(seat) {
+    is_supported(seat, gap) and every edge in gap { stays_clear(seat.circle, edge) }
+  }
+
+  seats_in(gap)
+    .filter(seat => is_large_enough(seat.circle.radius))
+    .filter(seat => gap.all(edge => stays_clear(seat.circle, edge)))
+    .max_by(seat => (seat.supports.all(at => gap[at] is not :tip(_)), seat.circle.radius))
 }
 
 fn gaps_around(seat: Seat, gap: [Edge]) -> [List<Edge>; 3] {
@@ -52,7 +65,7 @@ fn gaps_around(seat: Seat, gap: [Edge]) -> [List<Edge>; 3] {
 pub fn fill(gap: [Edge], is_large_enough: fn(F64) -> Bool) -> List<Circle> {
   var circles = List<Circle>(), waiting: List<List<Edge>> = [gap]
   while waiting.pop() is some(edges) {
-    if largest_seat(edges) is some(seat) and is_large_enough(seat.circle.radius) {
+    if best_seat(edges, is_large_enough) is some(seat) {
       circles.push(seat.circle)
       waiting.extend(gaps_around(seat, edges))
     }

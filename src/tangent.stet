@@ -7,8 +7,9 @@ import ./geometry { Arc, Circle, Point, point }
 pub type Edge =
   | inside(Arc)  // The circle lies on the arc's hollow side.
   | outside(Arc)
-  | jamb(F64)  // The right leg of an arch, at this x, from y = 0 down.
-  | axis       // The circle is centred on the axis, or else touches its own mirror image there.
+  | tip(Point)  // The apex of a light, where its two arcs end.
+  | jamb(F64)   // The right leg of an arch, at this x, from y = 0 down.
+  | axis        // The circle is centred on the axis, or else touches its own mirror image there.
 
 // Lengths count as equal if they differ by no more than this share of the edge's size.
 const tolerance = 1e-9
@@ -17,7 +18,7 @@ fn Edge.slack(self, circle: Circle) -> F64 {
   tolerance * match self {
     :inside(arc) | :outside(arc) => arc.circle.radius
     :jamb(x) => x
-    :axis => circle.radius
+    :tip(_) | :axis => circle.radius
   }
 }
 
@@ -25,6 +26,7 @@ fn Edge.slack(self, circle: Circle) -> F64 {
 fn Edge.clearance(self, circle: Circle) -> F64 {
   match self {
     :inside(arc) | :outside(arc) => arc.distance(circle.centre) - circle.radius
+    :tip(at) => (at - circle.centre).length() - circle.radius
     :jamb(x) => point(x - circle.centre.x, max(circle.centre.y, 0.0)).length() - circle.radius
     :axis => if circle.centre.x == 0.0 { 0.0 } else { circle.centre.x - circle.radius }
   }
@@ -35,6 +37,7 @@ pub fn Edge.contact(self, circle: Circle) -> Point {
   match self {
     :inside(arc) => (circle.centre - arc.circle.centre).normalize_or_zero()
     :outside(arc) => (arc.circle.centre - circle.centre).normalize_or_zero()
+    :tip(at) => (at - circle.centre).normalize_or_zero()
     :jamb(_) => point(1.0, 0.0)
     :axis => point(-1.0, 0.0)
   }
@@ -44,6 +47,7 @@ fn Edge.is_facing(self, centre: Point) -> Bool {
   match self {
     :inside(arc) => (centre - arc.circle.centre).length() < arc.circle.radius
     :outside(arc) => (centre - arc.circle.centre).length() > arc.circle.radius
+    :tip(at) => centre.y > at.y
     :jamb(x) => centre.x < x
     :axis => centre.x >= 0.0
   }
@@ -66,6 +70,7 @@ fn Edge.signed_circle(self) -> Circle? {
   match self {
     :inside(arc) => Circle { ..arc.circle, radius: -arc.circle.radius }
     :outside(arc) => arc.circle
+    :tip(at) => Circle { centre: at, radius: 0.0 }
     :jamb(_) | :axis => none
   }
 }

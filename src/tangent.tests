@@ -74,3 +74,10 @@ test "a circle on the wrong side of an arc doesn't touch it" {
   expect not touches(disc(0.0, 4.0, 1.0), :inside(ring))
   expect not touches(disc(3.0, -1.0, 1.0), :jamb(2.0))
 }
+
+test "a circle touches a tip from above, and never from inside its light" {
+  tips: [Edge; 3] = [:tip(point(3.0, 0.0)), :tip(point(-3.0, 0.0)), :tip(point(5.0, 2.0))]
+  expect has_near(circles_touching(tips), disc(0.0, 5.0, 34.0.sqrt()))
+  expect not touches(disc(3.0, -1.0, 1.0), tips[0])
+  expect not stays_clear(disc(3.0, 1.0, 1.001), tips[0])
+}

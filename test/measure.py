@@ -173,19 +173,59 @@ def check_facing_outward(rose, slack):
             assert circle.rim.parts[0].distance(tip) < slack, "a foil in a rose is turned"
 
 
-def check_no_room_left(light, pane):
-    """The head of a light has no large blank on its axis, and no wide light is left whole."""
-    parts = light.rim.parts if light.rim else []
-    if len(parts) < 2:
-        width = 2 * (light.arcs[0].start.real - light.middle.real)
-        assert light.lobes or width < 4 * (pane + light.bar), "a wide light isn't subdivided"
-        return
-    low, apex = parts[0].arcs[0].start.imag, light.rim.arcs[0].end
-    for step in range(40):
-        spot = complex(apex.real, low + (apex.imag - low) * step / 40)
-        if not any(part.holds(spot) for part in parts):
-            blank = 2 * min(shape.distance(spot) for shape in parts + [light.rim])
-            assert blank < 1.5 * (pane + light.rim.bar), "there's room for another circle"
+def find_blank(rim, radius, corner, side, is_on_axis=False):
+    """Returns the centre of a disc that fits between the rim and its parts, if there is one.
+
+    It searches the square above and to the right of `corner`, or only that square's left edge.
+    A square is split until its middle has room, or is so short of room that no point in it can
+    have a hundredth to spare.
+    """
+
+    def room(shape, spot):
+        return shape.distance(spot) * (1 if shape.holds(spot) == (shape is rim) else -1)
+
+    steps = [0, 1j] if is_on_axis else [0, 1j, 1, 1 + 1j]
+    waiting = [(corner, side, [rim] + rim.parts)]
+    while waiting:
+        corner, side, shapes = waiting.pop()
+        spot = corner + steps[-1] * side / 2
+        reach = abs(spot - corner)
+        rooms = [room(shape, spot) for shape in shapes]
+        if min(rooms) >= radius:
+            return spot
+        if min(rooms) + reach >= 1.01 * radius:
+            near = [shape for shape, space in zip(shapes, rooms) if space - reach < radius]
+            waiting += [(corner + step * side / 2, side / 2, near) for step in steps]
+
+
+def check_no_blank_left(rim, pane, slack):
+    """No blank would hold another pane, either on an arch's axis or as one of a mirrored pair."""
+    radius = (pane + rim.bar) / 2 + slack
+    if rim.is_light:
+        low = complex(rim.middle.real, rim.parts[0].arcs[0].start.imag)
+        side = max(rim.right - low.real, rim.arcs[0].end.imag - low.imag)
+        assert find_blank(rim, radius, low, side, is_on_axis=True) is None, "there's room on the axis"
+        assert find_blank(rim, radius, low + radius, side) is None, "there's room beside the axis"
+    else:
+        corner = rim.middle - (1 + 1j) * rim.radius
+        assert find_blank(rim, radius, corner, 2 * rim.radius) is None, "there's room in a rose"
+
+
+def has_room_for_trefoil(radius, bar, pane):
+    """Whether three equal panes fit in a circle, with the next level's bars around them."""
+    return 2 * (2 * math.sqrt(3) - 3) * (radius - bar / 2) - 0.6 * bar >= pane
+
+
+def check_no_room_left(shape, pane, slack):
+    rim = shape.rim
+    if rim and len(rim.parts) > 1:
+        check_no_blank_left(rim, pane, slack)
+    elif shape.is_light and not shape.lobes:
+        assert shape.right - shape.left < 4 * (pane + shape.bar), "a wide light isn't subdivided"
+    elif shape.is_circle and rim:
+        assert not has_room_for_trefoil(rim.radius / 3, rim.bar, pane), "there's room for a rose"
+    elif shape.is_circle:
+        assert not has_room_for_trefoil(shape.radius, shape.bar, pane), "there's room for a foil"
 
 
 def read_box(rect):
@@ -233,9 +273,9 @@ def check_window(frame, opening, bar, pane, slack):
             check_rim(shape, slack)
         if rim and shape.is_light:
             check_lights([part for part in rim.parts if part.is_light], rim, slack)
+        check_no_room_left(shape, pane, slack)
         if shape.is_light:
             check_mirrored(shape, slack)
-            check_no_room_left(shape, pane)
         elif rim and len(rim.parts) > 1:
             check_facing_outward(rim, slack)
         for part in rim.parts if rim else []:
@@ -279,6 +319,9 @@ seen = check_row([(240, 520, 1)] * 3, bar=2, pane=5, seed=1)
 # One window alone, and a long row in which the tallest, the widest and a mere slit stand anywhere.
 seen += check_row([(240, 520, 1)], bar=6, pane=14, seed=1)
 seen += check_row([(1, 9, 10), (60, 900, 3), (400, 200, 0), (90, 200, 1)] * 3, bar=6, pane=14, seed=1)
+
+# The second window once had a large blank on each side of its rose, above the tip of a light.
+seen += check_row([(600, 478, 0)] * 2, bar=8.8, pane=23, seed=81)
 for seed in range(int(os.environ.get("ROWS", 500))):
     scale = rng.choice([0.01, 3, 2400, 1e7])
     openings = [random_opening(rng, scale) for _ in range(3)]
