@@ -11,8 +11,12 @@ import ./tangent { Edge }
 // Each level's bars are this share of the thickness of those a level up.
 pub const taper = 0.6
 
+// Near zero or infinity, rounding would keep a bar from getting thinner. No design comes close:
+// the thinnest main bar would take about 200 levels to leave this range.
+pub type Thickness = F64 where 1e-50 <= it <= 1e50
+
 // The thickness of one level's bars, and the smallest useful pane.
-pub data Sizes { bar: F64, min_pane: F64 }
+pub data Sizes { bar: Thickness, min_pane: F64 }
 
 pub fn Sizes.finer(self) -> Sizes { Sizes { ..self, bar: @bar * taper } }
 

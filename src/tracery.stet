@@ -41,6 +41,43 @@ spec fn has_useful_panes(pieces: [Piece], min_pane: F64) -> Bool {
   }
 }
 
+// A deeper level has thinner bars, and the bars of one level are all alike.
+spec fn has_thinner_bars_at_each_level(pieces: [Piece]) -> Bool {
+  every a in pieces {
+    every b in pieces {
+      (if a.level < b.level { a.bar > b.bar }) and if a.level == b.level { a.bar == b.bar }
+    }
+  }
+}
+
+// Whether `bar` is what's left of `thickest` after it has tapered for this many levels.
+spec fn is_tapered(bar: F64, thickest: F64, levels: Int) -> Bool {
+  claim if result { 1e-50 <= bar <= thickest }
+  claim if result and levels > 0 { bar < thickest }
+
+  1e-50 <= thickest <= 1e50
+    and if levels <= 0 { bar == thickest } else { is_tapered(bar, thickest * taper, levels - 1) }
+}
+
+spec fn tapers_from(pieces: [Piece], level: Int, thickest: F64) -> Bool {
+  every piece in pieces {
+    piece.level >= level and is_tapered(piece.bar, thickest, piece.level - level)
+  }
+}
+
+proof fn deeper_is_thinner(a: F64, b: F64, thickest: F64, a_levels: Int, b_levels: Int) {
+  about is_tapered(a, thickest, a_levels), is_tapered(b, thickest, b_levels)
+
+  require 0 <= a_levels <= b_levels
+  require is_tapered(a, thickest, a_levels), is_tapered(b, thickest, b_levels)
+
+  claim if a_levels == b_levels { a == b } else { a > b }
+
+  if a_levels > 0 {
+    deeper_is_thinner(a, b, thickest * taper, a_levels - 1, b_levels - 1)
+  }
+}
+
 // Puts a part's pieces at its spot. The left half of everything is made here, by reflection.
 fn put(pieces: [Piece], spot: Spot) -> List<Piece> {
   claim if is_symmetric(pieces) { is_symmetric(result) }
@@ -59,12 +96,14 @@ fn put(pieces: [Piece], spot: Spot) -> List<Piece> {
 fn subdivide(opening: Outline, level: Size, sizes: Sizes, style: Style) -> List<Piece> {
   claim is_symmetric(result)
   claim has_useful_panes(result, sizes.min_pane)
+  claim tapers_from(result, level, sizes.bar)
 
   parts = division.divide(opening, style.motif(level), sizes) else return []
   var pieces: List<Piece> = [Piece { outline: opening, role: :rim, level, bar: sizes.bar }]
   for part in parts {
     invariant is_symmetric(pieces)
     invariant has_useful_panes(pieces, sizes.min_pane)
+    invariant tapers_from(pieces, level, sizes.bar)
 
     var contents: List<Piece> = [Piece { outline: part.outline, level, bar: sizes.bar }]
     if opening_inside(part.outline, sizes.bar) is some(inner) {
@@ -82,6 +121,10 @@ fn subdivide(opening: Outline, level: Size, sizes: Sizes, style: Style) -> List<
 pub fn design(opening: Arch, sizes: Sizes, style: Style) -> Window {
   claim is_symmetric(result.pieces)
   claim has_useful_panes(result.pieces, sizes.min_pane)
+  claim has_thinner_bars_at_each_level(result.pieces)
+  claim every piece in result.pieces {
+    if piece.level == 1 { piece.bar == sizes.bar }
+  }
 
   frame_bar = sizes.bar / taper
   frame = Piece { outline: :arch(opening.inset(-frame_bar / 2.0)), level: 0, bar: frame_bar }
