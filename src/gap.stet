@@ -16,6 +16,10 @@ const least_spread = 1e-3
 // also hold a circle on their far side, but it meets them in clockwise order.
 fn is_seated(circle: Circle, edges: [Edge; 3]) -> Bool {
   (a, b, c) = (edges[0].contact(circle), edges[1].contact(circle), edges[2].contact(circle))
+
+  // The axis only stands for the mirror images of a centred circle's other contacts. If those are
+  // on the axis too, as between two round arches, the circle is held at just two points.
+  if circle.centre.x == 0.0 and [a, b, c].all(contact => contact.x <= least_spread) { return false }
   [b - a, c - b, a - c].all(side => side.length() > least_spread) and (b - a).cross(c - a) > 0.0
 }
 

@@ -60,8 +60,22 @@ pub fn touches(circle: Circle, edge: Edge) -> Bool {
   edge.is_facing(circle.centre) and edge.clearance(circle).abs() <= edge.slack(circle)
 }
 
+// Whether the circle is on the wrong side of an arc. It may be on the wrong side of the arc's whole
+// circle, so long as that's beyond the arc's ends.
+fn is_behind(circle: Circle, edge: Edge) -> Bool {
+  :inside(arc) | :outside(arc) = edge else return false
+  if edge.is_facing(circle.centre) { return false }
+  depth = ((circle.centre - arc.circle.centre).length() - arc.circle.radius).abs()
+
+  // A circle that fills a round light is level with the arc's end, so the margin has to be
+  // generous.
+  arc.distance(circle.centre) <= depth + 1e-3 * circle.radius
+}
+
+// The side matters here too: a circle that happens to touch four edges would otherwise be found
+// again, from another three, right on top of itself.
 pub fn stays_clear(circle: Circle, edge: Edge) -> Bool {
-  edge.clearance(circle) >= -edge.slack(circle)
+  edge.clearance(circle) >= -edge.slack(circle) and not is_behind(circle, edge)
 }
 
 // The circle of an arc, with a negative radius if it's touched from inside. A tangent circle of

@@ -81,3 +81,10 @@ test "a circle touches a tip from above, and never from inside its light" {
   expect not touches(disc(3.0, -1.0, 1.0), tips[0])
   expect not stays_clear(disc(3.0, 1.0, 1.001), tips[0])
 }
+
+test "a circle behind an arc doesn't stay clear of it, but one beyond the arc's end does" {
+  quarter = Edge.outside(Arc { circle: disc(0.0, 0.0, 3.0), sweep: 1.5 })
+  behind = each(disc(1.0, 1.0, 0.5), disc(0.0, 0.0, 3.0), disc(0.0, -1e-14, 3.0))
+  expect not stays_clear(behind, quarter)
+  expect stays_clear(disc(-1.0, -1.0, 0.5), quarter)
+}

@@ -1,6 +1,7 @@
 // Designs a window, by subdividing its openings until the bars leave no room for more.
 import ./division { Sizes, Spot, taper }
 import ./geometry { Arch, Point }
+import ./inspection { are_circles_seated }
 import ./piece { Outline, Piece, Window }
 import ./style { Style }
 
@@ -119,6 +120,7 @@ fn subdivide(opening: Outline, level: Size, sizes: Sizes, style: Style) -> List<
 // `sizes` has the thickness of the main bars. The frame is a level above them, and stands outside
 // the opening.
 pub fn design(opening: Arch, sizes: Sizes, style: Style) -> Window {
+  claim are_circles_seated(result.pieces)
   claim is_symmetric(result.pieces)
   claim has_useful_panes(result.pieces, sizes.min_pane)
   claim has_thinner_bars_at_each_level(result.pieces)
@@ -128,5 +130,7 @@ pub fn design(opening: Arch, sizes: Sizes, style: Style) -> Window {
 
   frame_bar = sizes.bar / taper
   frame = Piece { outline: :arch(opening.inset(-frame_bar / 2.0)), level: 0, bar: frame_bar }
-  Window { opening, pieces: [frame] + subdivide(:arch(opening), 1, sizes, style) }
+  pieces: List<Piece> = [frame] + subdivide(:arch(opening), 1, sizes, style)
+  if not are_circles_seated(pieces) { panic("a circle is loose, or crosses an arc") }
+  Window { opening, pieces }
 }
