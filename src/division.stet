@@ -148,6 +148,17 @@ pub fn divide(opening: Outline, motif: Motif, sizes: Sizes) -> List<Part>? {
     every part in parts { part.outline.pane_size(sizes.bar) >= sizes.min_pane }
   }
 
+  // It doesn't give up while the simplest leaf shape would fit.
+  claim if opening is :circle(radius) and sizes.allows(:foil(Foil { radius, lobes: 3 })) {
+    result is not none
+  }
+
+  claim if opening is :arch(arch)
+      and sizes.allows(:cusped(arch))
+      and head_cusp(arch).x >= sizes.bar {
+    result is not none
+  }
+
   proposals(opening, motif, sizes)
     .first_where(parts => parts.all(part => sizes.allows(part.outline)))
 }
