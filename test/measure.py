@@ -126,6 +126,13 @@ def check_circle(circle, rim, slack):
     assert len(contacts) >= 3, "a circle doesn't touch three supports"
 
 
+def check_lobes(leaf, rim, slack):
+    """Each lobe of a foil or a head touches the circle or the arch around it, from inside."""
+    for index, lobe in enumerate(leaf.arcs):
+        centre = rim.arcs[index // 2].centre if rim.is_light else rim.middle
+        assert abs(abs(lobe.centre - centre) + lobe.radius - rim.radius) < slack, "a lobe is loose"
+
+
 def check_rim(shape, slack):
     """The next level begins at the inner edge of the shape's bar."""
     for segment in shape.rim.segments:
@@ -283,9 +290,8 @@ def check_window(frame, opening, bar, pane, slack):
             assert part.holds_pane(pane - 2 * slack), "a main pane is too small"
             if part.is_circle:
                 check_circle(part, rim, slack)
-            elif not part.is_light:
-                for lobe in part.arcs:
-                    assert abs(abs(lobe.centre - rim.middle) + lobe.radius - rim.radius) < slack, "a lobe is loose"
+            elif part.lobes:
+                check_lobes(part, rim, slack)
 
 
 def check_row(openings, bar, pane, seed):
@@ -304,6 +310,15 @@ def check_row(openings, bar, pane, seed):
         print("failed for:", *command[1:])
         raise
     return [shape for frame in frames for shape in everything_in(frame)]
+
+
+def family_lobes(seed):
+    """The windows of a row are related: where there's room, their third level has the same foils."""
+    shapes = check_row([(240, 400, 1)] * 4, bar=1, pane=4, seed=seed)
+    frames = [shape for shape in shapes if shape.bar > 1]
+    lobes = {max(shape.lobes for shape in everything_in(frame) if shape.bar == 0.36) for frame in frames}
+    assert len(lobes) == 1, "the windows of a row aren't related"
+    return lobes.pop()
 
 
 def random_opening(rng, scale):
@@ -326,6 +341,8 @@ for seed in range(int(os.environ.get("ROWS", 500))):
     scale = rng.choice([0.01, 3, 2400, 1e7])
     openings = [random_opening(rng, scale) for _ in range(3)]
     seen += check_row(openings, scale / 10 ** rng.uniform(0.8, 2.6), scale / 10 ** rng.uniform(0.5, 1.5), seed)
+
+assert len({family_lobes(seed) for seed in range(4)}) > 1, "the seed doesn't choose the family"
 
 # A program that subdivided nothing would pass all of the above.
 assert {shape.lobes for shape in seen} == {0, 3, 4, 5, 6, 7, 8}
