@@ -8,6 +8,9 @@
   lies that many half-widths beyond the middle of the opening.
 - **Are "leaf-shaped openings" something other than foils?** Here they're the foils, and the
   three-lobed heads of the lights.
+- **When is there "no room for more"?** Here it's when no blank would hold a circle with the smallest
+  pane that keeps the window symmetric. Filling some blanks takes a circle that rests on the tip of a
+  light, where its two arcs end, and I count that as touching those arcs.
 
 ## Rules that must always hold
 1. Every circle touches the arcs that support it, and crosses no arc.
@@ -19,7 +22,8 @@
 6. The windows in a row are related but not identical, and the same command draws the same row.
 7. The windows stand apart on one sill line, in the order that I gave, and none is cut off.
 8. Subdividing goes on until the bars leave no room for more. No blank above the lights or in a rose
-   would hold another pane, either on the axis or as one of a mirrored pair.
+   would hold another pane, either on the axis or as one of a mirrored pair, and no opening is left
+   whole while a foil or a three-lobed head would fit.
 
 ## Other rules
 - It's the centre lines of the bars that touch, so tangent bars merge into one piece of stone.

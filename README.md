@@ -21,23 +21,38 @@ Give every length in one unit of your choice. The SVG's coordinates are in that 
 It exits with 2 for a bad argument, and with 1 if the picture can't be written.
 
 ## How sure it is
-**Proved,** of the design, before it's turned into SVG:
-- Every opening has a twin at its mirrored position, with the same outline and so the same number of
-  lobes. That holds across a window, and across each arch that's nested in it.
+**Proved,** of the design. No proof reaches the SVG that it's turned into.
+- Every opening has a twin at its mirrored position, turned the mirrored way, with the same outline
+  and so the same number of lobes. That holds across a window, and across each nested arch before it's
+  moved into place. That an outline is itself drawn symmetric is only tested.
 - Every light, circle and foil that subdividing makes has a pane of at least `--pane`, as the program
   measures panes. That measuring is only tested.
+- The main bars are `--bar` thick, the bars of one level are all alike, and those of a deeper level
+  are thinner. This relies on a check at run time that no bar is under 1e-50.
+- The step that subdivides one opening never leaves it whole while a trefoil or a three-lobed head
+  would fit. That it's applied to every opening, and adds all the lights and circles that fit, is
+  only tested.
 
-**Checked on every call:** a circle that's solved for is kept only if it touches three edges of its gap
-and crosses none of them, to within a billionth of the edge's radius.
+**Checked on every call:** each circle of a finished window, including a rose's hub and petals, lies in
+its opening and outside the lights and circles beside it, crosses none of them, and touches them at
+three points or more, to within a hundred-millionth of the opening's radius. If one didn't, the program
+would stop with a panic and write nothing. It's proved that no design skips this check. The check's own
+geometry is only tested, and so is that designs pass it.
 
 **Only tested:**
-- test/measure.py reads the written SVG for random rows, with geometry of its own. It checks that every
-  circle, including a rose's hub and petals, touches three supports and crosses nothing; that panes
-  are large enough; that mirrored lobes match; that bars get thinner; that each window has the size
-  that was asked for; and that no large blank is left on the axis of an arch.
+- test/measure.py reads the written SVG for 500 random rows, with geometry of its own. It measures the
+  circles, the mirroring, the panes and the bars again, and checks that:
+  - no blank above the lights or in a rose would hold another pane, to within a hundredth of a pane
+    and its bar, and no opening is left simpler than it has room for. For a light, that only means
+    that it has lights of its own if it's as wide as four panes with their bars
+  - each window has the size that was asked for, and each level stays inside its opening
+  - lobes touch the circle or arch around them, and the foils in a rose point outward
+  - the windows stand apart, in order, on one sill line, and the picture holds them all
+  - the windows of a row share their finest foils, for four seeds
 - Equal openings with room for tracery get different windows, and the same command draws the same row.
 
 ## The code
 In src/, `tangent` solves for one circle, `gap` fills a gap with them, `division` subdivides one
-opening, and `tracery` nests and mirrors the divisions. `style` varies the windows of a row, and
-`path`, `glass` and `svg` draw them. NOTES.md has the rules, and the readings of the spec.
+opening, and `tracery` nests and mirrors the divisions. `inspection` checks the finished circles.
+`style` varies the windows of a row, and `path`, `glass` and `svg` draw them. NOTES.md has the rules,
+and the readings of the spec.
