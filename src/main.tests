@@ -77,3 +77,14 @@ test "a pane is refused if more than a thousand would fit across" with scenarios
       == refusal("opening 251x500: it's more than 1000 times as wide as the smallest pane")
   })
 }
+
+test "lengths that are exactly at a limit meet it" with scenarios {
+  with_tool(() => {
+    // This arch alone is 0.3 high, and the next opening is a thousand panes wide.
+    expect run_command("--pane 0.1 --bar 0.01 0.2x0.3:4").stderr == ""
+    expect run_command("--pane 0.0049 --bar 2 4.9x9.8").stderr == ""
+
+    // Two lights leave panes of 0.2, and the circle's is larger.
+    expect run_command("--pane 0.2 --bar 0.1 0.6x1.2").stdout.contains("url(#emerald)")
+  })
+}
