@@ -88,3 +88,29 @@ test "lengths that are exactly at a limit meet it" with scenarios {
     expect run_command("--pane 0.2 --bar 0.1 0.6x1.2").stdout.contains("url(#emerald)")
   })
 }
+
+// What a command makes of whole lengths, when they're given in a unit that's 10^places larger.
+fn outcome(lengths: [Int; 4], pointedness: F64, places: Int) -> (Int, Int) {
+  [width, height, bar, pane] = lengths
+  unit = "e-{places}"
+  run = run_command(
+    "--bar {bar}{unit} --pane {pane}{unit} {width}{unit}x{height}{unit}:{pointedness}"
+  )
+
+  (run.exit_code, run.stdout.count("<path"))
+}
+
+test "a change of unit changes neither what's accepted nor what's drawn" (a: u8, b: u8)
+    with scenarios {
+  (bar, pane) = (10 + 10 * Int(a), 10 + 10 * Int(b))
+
+  // Each of these puts some length exactly at a limit.
+  width = each(pane + bar, 2 * (pane + bar), 3 * (pane + bar), 1000 * pane)
+  (pointedness, tenths_high) = each((0.22, 6), (4.0, 15), (1.0, 30))
+  lengths = [width, width * tenths_high / 10, if width == 1000 * pane { width } else { bar }, pane]
+  with_tool(() => {
+    whole = outcome(lengths, pointedness, 0)
+    expect whole.0 == 0
+    for places in 2..=4 { expect outcome(lengths, pointedness, places) == whole }
+  })
+}
