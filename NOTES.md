@@ -40,5 +40,7 @@
   Equal openings of that kind look identical.
 - An opening that's lower than its own arch is refused, and so is a length outside 0.000001 to
   1000000000.
+- A length that's within a billionth of the smallest pane, or of its arch's height, counts as reaching
+  it. So does a pane that's that close to a thousandth of the width.
 - A window's design depends on the seed and its position in the row, so adding one at the end leaves
   the others as they were.

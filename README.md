@@ -25,8 +25,8 @@ It exits with 2 for a bad argument, and with 1 if the picture can't be written.
 - Every opening has a twin at its mirrored position, turned the mirrored way, with the same outline
   and so the same number of lobes. That holds across a window, and across each nested arch before it's
   moved into place. That an outline is itself drawn symmetric is only tested.
-- Every light, circle and foil that subdividing makes has a pane of at least `--pane`, as the program
-  measures panes. That measuring is only tested.
+- Every light, circle and foil that subdividing makes has a pane of at least `--pane`, less a billionth
+  for rounding, as the program measures panes. That measuring is only tested.
 - The main bars are `--bar` thick, the bars of one level are all alike, and those of a deeper level
   are thinner. This relies on a check at run time that no bar is under 1e-50.
 - The step that subdivides one opening never leaves it whole while a trefoil or a three-lobed head
@@ -50,6 +50,7 @@ geometry is only tested, and so is that designs pass it.
   - the windows stand apart, in order, on one sill line, and the picture holds them all
   - the windows of a row share their finest foils, for four seeds
 - Equal openings with room for tracery get different windows, and the same command draws the same row.
+- A change of unit changes neither what's accepted nor how many pieces are drawn, even at a limit.
 
 ## The code
 In src/, `tangent` solves for one circle, `gap` fills a gap with them, `division` subdivides one

@@ -39,7 +39,7 @@ fn read_arch(text: Str, min_pane: Length) -> Arch {
 
 fn main() -> u8 {
   options = cli.read<Options>("tracery") catch e { return cli.report(e) }
-  sizes = Sizes { bar: options.bar, min_pane: options.pane }
+  sizes = Sizes { bar: options.bar, min_pane: opening.least_reaching(options.pane) }
   var windows = List<Window>()
   for index, text in options.openings {
     arch = read_arch(text, options.pane) catch problem {

@@ -22,6 +22,10 @@ pub fn Problem.message(self) -> Text {
   }
 }
 
+// The least length that counts as reaching `limit`. Decimals are rounded as they're read, so a
+// length that's exactly at a limit can come out just short of it.
+pub fn least_reaching(limit: F64) -> F64 { limit * (1.0 - 1e-9) }
+
 fn parse_number(text: Str) -> F64 { text.to_float() else fail Problem.malformed }
 
 fn parse_length(text: Str) -> Length { Length.of(parse_number(text)) else fail Problem.bad_length }
@@ -42,19 +46,21 @@ pub fn parse(text: Str) -> Opening {
 pub fn Opening.arch(self) -> Arch {
   half_width = @width / 2.0
   head = Arch { half_width, offset: half_width * @pointedness, legs: 0.0 }
-  if head.rise() > @height { fail Problem.too_low(head.rise()) }
-  Arch { ..head, legs: @height - head.rise() }
+  if @height < least_reaching(head.rise()) { fail Problem.too_low(head.rise()) }
+  Arch { ..head, legs: max(@height - head.rise(), 0.0) }
 }
 
 pub fn Opening.check_detail(self, min_pane: Length) {
-  if @width > most_panes_across * min_pane { fail Problem.too_detailed }
+  if min_pane < least_reaching(@width / most_panes_across) { fail Problem.too_detailed }
 }
 
 expect parse("240x520") == Opening { width: 240.0, height: 520.0, pointedness: 1.0 }
 expect parse("2.4x5:0") == Opening { width: 2.4, height: 5.0, pointedness: 0.0 }
 expect parse("4x9:1.5").arch() == Arch { half_width: 2.0, offset: 3.0, legs: 5.0 }
 expect parse("4x4:1.5").arch().legs == 0.0
+expect parse("0.2x0.3:4").arch().legs == 0.0
 expect parse("4x3.9:1.5").arch() fails :too_low(_)
+expect parse("4x3.9999999:1.5").arch() fails :too_low(_)
 
 test "what isn't an opening is refused" {
   expect parse(each("", "240", "240x", "x5", "2x5x1", "2x5:", "nanx5", "2xinf")) fails :malformed
