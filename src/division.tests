@@ -132,3 +132,9 @@ test "three lights carry a pair of circles between their arcs, and not one on th
   parts = divide(equilateral, Motif { lights: 3 }, Sizes { bar: 2.0, min_pane: 10.0 }) else []
   expect parts.first_where(part => part.outline is :circle(_))?.spot is some(:paired(_))
 }
+
+test "a light with short legs gets cusps if its pane would still fit" {
+  (offset, min_pane) = each((120.0, 120.0), (0.0, 100.0))
+  low = Arch { half_width: 120.0, offset, legs: each(0.0, 10.0) }
+  expect divide(:arch(low), Motif {}, Sizes { bar: 6.0, min_pane }) == alone(:cusped(low))
+}
