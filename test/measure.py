@@ -223,12 +223,30 @@ def has_room_for_trefoil(radius, bar, pane):
     return 2 * (2 * math.sqrt(3) - 3) * (radius - bar / 2) - 0.6 * bar >= pane
 
 
+def has_room_for_head(light, pane, slack):
+    """Whether a pane would fit under cusps that reach in from the light's arcs by 0.3 half-widths."""
+    arc, axis, bar = light.arcs[0], light.middle.real, 0.6 * light.bar
+    foot = arc.start - light.bar / 2
+    half_width, radius = foot.real - axis, arc.radius - light.bar / 2
+    if half_width < (pane + bar) / 2 + slack:
+        return False
+    sweep = math.acos(min((axis - arc.centre.real) / radius, 1))
+    apex = arc.centre + cmath.rect(radius, sweep)
+    cusp = arc.centre + cmath.rect(radius - 0.3 * half_width, sweep / 2)
+    lobe = abs(foot - cusp) / 2 / math.cos(cmath.phase(foot - cusp))
+    head = [Segment(foot, cusp, lobe), Segment(cusp, apex, lobe)]
+    centre = complex(axis, light.sill + pane / 2)
+    room = min(abs(segment.nearest(centre) - centre) for segment in head)
+    return cusp.real - axis > bar + slack and room > (pane + bar) / 2 + slack
+
+
 def check_no_room_left(shape, pane, slack):
     rim = shape.rim
     if rim and len(rim.parts) > 1:
         check_no_blank_left(rim, pane, slack)
     elif shape.is_light and not shape.lobes:
         assert shape.right - shape.left < 4 * (pane + shape.bar), "a wide light isn't subdivided"
+        assert rim or not has_room_for_head(shape, pane, slack), "there's room for a head"
     elif shape.is_circle and rim:
         assert not has_room_for_trefoil(rim.radius / 3, rim.bar, pane), "there's room for a rose"
     elif shape.is_circle:
