@@ -33,7 +33,7 @@
 - Each level adds its own bar around the opening that it subdivides, so a main mullion is a bundle
   that's thicker than `--bar`.
 - An arch gets two or three lights only if a circle fits above them too. Otherwise it gets a
-  three-lobed head, if its legs are at least a pane high and the cusps leave a bar's width between them.
+  three-lobed head, if a pane still fits on its sill and the cusps leave a bar's width between them.
 - A circle becomes a rose if each petal can hold a foil. Otherwise it gets a foil, with fewer lobes
   if it needs them, or stays plain. The foils around a rose's hub each point a lobe away from it.
 - An opening with no room for lights and a circle is still drawn, even if it's smaller than `--pane`.

@@ -1,7 +1,8 @@
 // The leaf shapes. Each lobe is an arc that touches the surrounding circle or arch from inside, and
 // meets the next lobe at a point, which is called a cusp.
 import math { pi }
-import ./geometry { Arch, Point, direction, point }
+import ./geometry { Arc, Arch, Circle, Point, direction, point }
+import ./search
 
 pub type Lobes = Int where 3 <= it <= 8
 
@@ -43,6 +44,29 @@ pub fn head_lobe_radius(arch: Arch) -> F64 {
   chord.length_squared() / (2.0 * chord.x)
 }
 
+// The right half of a three-lobed head: from the leg to the cusp, and from there to the apex.
+fn head_arcs(arch: Arch) -> [Arc; 2] {
+  radius = head_lobe_radius(arch)
+  lower = point(arch.half_width - radius, 0.0)
+  upper = direction(arch.sweep()) * (arch.radius() - radius) - point(arch.offset, 0.0)
+  reach = head_cusp(arch) - lower
+  sweep = reach.y.atan2(reach.x)
+  [
+    Arc { circle: Circle { centre: lower, radius }, sweep },
+    Arc { circle: Circle { centre: upper, radius }, start: arch.sweep() - sweep, sweep },
+  ]
+}
+
+// The diameter of the largest disc that stands on the sill of a light with a three-lobed head, and
+// stays clear of its bar.
+pub fn disc_under_head(arch: Arch, bar: F64) -> F64 {
+  if arch.half_width <= bar / 2.0 { return 0.0 }
+  arcs = head_arcs(arch)
+  2.0 * search.furthest(0.0, arch.half_width - bar / 2.0, radius => {
+    arcs.all(arc => arc.distance(point(0.0, radius - arch.legs)) >= radius + bar / 2.0)
+  })
+}
+
 test "a foil's cusp lies on the lobes on both sides of it" (lobes: Lobes) {
   foil = Foil { radius: 10.0, lobes }
   cusp = point(foil.cusp_distance(), 0.0)
@@ -57,4 +81,13 @@ test "a head's lobes touch its arch at the springing and the apex, and meet at t
   centre = direction(each(0.0, arch.sweep())) * (arch.radius() - lobe) - point(arch.offset, 0.0)
   expect (head_cusp(arch) - centre).length().is_near(lobe, 1e-9)
   expect lobe < arch.radius() and head_cusp(arch).x > 0.0
+}
+
+test "the disc under a head reaches the legs of a tall light, and the cusps of a low one" {
+  expect disc_under_head(Arch { half_width: 2.0, offset: 2.0, legs: 4.0 }, 0.5) == 3.5
+
+  // The cusps are 1.4 from the middle of the sill, at 45 degrees.
+  low = Arch { half_width: 2.0, offset: 0.0, legs: 0.0 }
+  expect disc_under_head(low, 0.0).is_near(1.4 * 2.0.sqrt(), 1e-9)
+  expect disc_under_head(low, each(2.8, 4.0, 9.0)).is_near(0.0, 1e-9)
 }

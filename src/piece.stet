@@ -1,5 +1,5 @@
 // What a window is made of: outlines, each with a bar of stone along it and glass inside.
-import ./foil { Foil }
+import ./foil { Foil, disc_under_head }
 import ./geometry { Arch, Point, point }
 
 // The centre line of a bar. Every outline is symmetric about its own y axis.
@@ -10,7 +10,7 @@ pub type Outline =
   | cusped(Arch)  // A light with a three-lobed head, which fits inside this arch.
 
 // The size of the pane that's left inside a bar of this thickness: the largest disc that it holds.
-// Each lobe of a foil counts as a pane, and a cusped light is measured below its head.
+// Each lobe of a foil counts as a pane, and a cusped light counts as one.
 pub fn Outline.pane_size(self, bar: F64) -> F64 {
   match self {
     :arch(arch) => if arch.half_width > bar / 2.0 {
@@ -20,7 +20,7 @@ pub fn Outline.pane_size(self, bar: F64) -> F64 {
     }
     :circle(radius) => 2.0 * radius - bar
     :foil(foil) => 2.0 * foil.lobe_radius() - bar
-    :cusped(arch) => min(2.0 * arch.half_width - bar, arch.legs)
+    :cusped(arch) => disc_under_head(arch, bar)
   }
 }
 
