@@ -138,3 +138,13 @@ test "a light with short legs gets cusps if its pane would still fit" {
   low = Arch { half_width: 120.0, offset, legs: each(0.0, 10.0) }
   expect divide(:arch(low), Motif {}, Sizes { bar: 6.0, min_pane }) == alone(:cusped(low))
 }
+
+test "the last blank on the axis between two large circles gets a circle" {
+  arch = parse("300x150:0").arch()
+  parts = divide(:arch(arch), style.for_window(574402, 3).motif(1), Sizes {
+    bar: 0.5,
+    min_pane: 3.0,
+  }) else panic("there's room")
+
+  expect parts.any(part => part.spot is :centred(height) and height.is_near(87.3, 0.1))
+}
