@@ -25,3 +25,22 @@ test "no two circles in a gap cross, however small they get" {
 }
 
 test "a gap with no room stays empty" { expect fill(gasket(), radius => radius > 0.34).is_empty() }
+
+// Two unit circles stand `apart` from the axis, and a centred circle closes each end of the waist.
+test "a waist is filled until no blank on its axis would hold a circle" (sizes: [u8; 4]) {
+  [apart, top, bottom, share] =
+    sizes.map(size => (1.0 + F64(size)) / 256.0) else panic("there are four")
+  side = Circle { centre: point(1.0 + 0.2 * apart, 0.0), radius: 1.0 }
+  ends = [-0.4 - bottom, 0.4 + top].map(y => {
+    Circle { centre: point(0.0, y), radius: (point(0.0, y) - side.centre).length() - 1.0 }
+  })
+
+  least = 0.2 * apart * (0.3 + 0.7 * share)
+  walls = [ends[0], side, ends[1]]
+  waist = [Edge.axis] + walls.map(circle => Edge.outside(Arc { circle }))
+  circles = walls + fill(waist, radius => radius >= least)
+  for step in 0..=500 {
+    spot = ends[0].centre + (ends[1].centre - ends[0].centre) * (F64(step) / 500.0)
+    expect circles.any(circle => (circle.centre - spot).length() - circle.radius < least + 1e-9)
+  }
+}

@@ -355,6 +355,9 @@ seen += check_row([(1, 9, 10), (60, 900, 3), (400, 200, 0), (90, 200, 1)] * 3, b
 
 # The second window once had a large blank on each side of its rose, above the tip of a light.
 seen += check_row([(600, 478, 0)] * 2, bar=8.8, pane=23, seed=81)
+
+# The last window has a narrow waist between two large circles, where a blank was once left.
+seen += check_row([(20, 10, 0)] * 3 + [(300, 150, 0)], bar=0.5, pane=3, seed=574402)
 for seed in range(int(os.environ.get("ROWS", 500))):
     scale = rng.choice([0.01, 3, 2400, 1e7])
     openings = [random_opening(rng, scale) for _ in range(3)]
