@@ -10,7 +10,8 @@
   three-lobed heads of the lights.
 - **When is there "no room for more"?** Here it's when no blank would hold a circle with the smallest
   pane that keeps the window symmetric. Filling some blanks takes a circle that rests on the tip of a
-  light, where its two arcs end, and I count that as touching those arcs.
+  light, where its two arcs end, and I count that as touching those arcs. A few take one that's held
+  at only its top and its bottom. The alternative is to leave those blanks empty.
 
 ## Rules that must always hold
 1. Every circle touches the arcs that support it, and crosses no arc.
@@ -28,6 +29,8 @@
 ## Other rules
 - It's the centre lines of the bars that touch, so tangent bars merge into one piece of stone.
 - A circle rests on the tip of a light only where there's no room for one between smooth edges.
+- A circle touches three supports, unless the only room is on an arch's axis, where it may be wedged
+  between what's above it and what's below.
 - Foils and three-lobed heads are never subdivided, and the scraps behind their cusps stay blank.
 - The frame stands outside the opening, and is the main bars' thickness divided by 0.6.
 - Each level adds its own bar around the opening that it subdivides, so a main mullion is a bundle

@@ -35,9 +35,10 @@ It exits with 2 for a bad argument, and with 1 if the picture can't be written.
 
 **Checked on every call:** each circle of a finished window, including a rose's hub and petals, lies in
 its opening and outside the lights and circles beside it, crosses none of them, and touches them at
-three points or more, to within a hundred-millionth of the opening's radius. If one didn't, the program
-would stop with a panic and write nothing. It's proved that no design skips this check. The check's own
-geometry is only tested, and so is that designs pass it.
+three points or more, to within a hundred-millionth of the opening's radius. On an arch's axis, its top
+and its bottom are enough. If one didn't, the program would stop with a panic and write nothing. It's
+proved that no design skips this check. The check's own geometry is only tested, and so is that designs
+pass it.
 
 **Only tested:**
 - test/measure.py reads the written SVG for 500 random rows, with geometry of its own. It measures the

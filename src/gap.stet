@@ -16,12 +16,16 @@ const least_spread = 1e-3
 // also hold a circle on their far side, but it meets them in clockwise order.
 fn is_seated(circle: Circle, edges: [Edge; 3]) -> Bool {
   (a, b, c) = (edges[0].contact(circle), edges[1].contact(circle), edges[2].contact(circle))
-
-  // The axis only stands for the mirror images of a centred circle's other contacts. If those are
-  // on the axis too, as between two round arches, the circle is held at just two points.
-  if circle.centre.x == 0.0 and [a, b, c].all(contact => contact.x <= least_spread) { return false }
   [b - a, c - b, a - c].all(side => side.length() > least_spread) and (b - a).cross(c - a) > 0.0
 }
+
+// The axis only stands for the mirror images of a centred circle's other contacts. If those are on
+// the axis too, as between two centred circles, it's held at just its top and its bottom.
+fn Seat.is_wedged(self, gap: [Edge]) -> Bool {
+  @circle.centre.x == 0.0 and @supports.all(at => gap[at].contact(@circle).x <= least_spread)
+}
+
+fn Seat.is_on_tip(self, gap: [Edge]) -> Bool { @supports.any(at => gap[at] is :tip(_)) }
 
 spec fn is_supported(seat: Seat, gap: [Edge]) -> Bool {
   every at in seat.supports { at < gap.size and touches(seat.circle, gap[at]) }
@@ -47,7 +51,8 @@ fn seats_in(gap: [Edge]) -> List<Seat> {
 }
 
 // Returns the seat to fill next. That's the largest, except that a circle is only balanced on a
-// light's tip when there's no room for one that rests on smooth edges.
+// light's tip when there's no room for one that rests on smooth edges, and only wedged when there's
+// no room for any other.
 fn best_seat(gap: [Edge], is_large_enough: fn(F64) -> Bool) -> Seat? {
   claim if result is some(seat) {
     is_supported(seat, gap) and every edge in gap { stays_clear(seat.circle, edge) }
@@ -56,7 +61,7 @@ fn best_seat(gap: [Edge], is_large_enough: fn(F64) -> Bool) -> Seat? {
   seats_in(gap)
     .filter(seat => is_large_enough(seat.circle.radius))
     .filter(seat => gap.all(edge => stays_clear(seat.circle, edge)))
-    .max_by(seat => (seat.supports.all(at => gap[at] is not :tip(_)), seat.circle.radius))
+    .max_by(seat => (not seat.is_wedged(gap), not seat.is_on_tip(gap), seat.circle.radius))
 }
 
 fn gaps_around(seat: Seat, gap: [Edge]) -> [List<Edge>; 3] {

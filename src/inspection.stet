@@ -91,8 +91,18 @@ fn Division.slack(self) -> F64 {
   }
 }
 
+// Whether the circle is on the axis of an arch, and is held at both its top and its bottom.
+fn Division.is_wedged(self, circle: Circle, contacts: [Point]) -> Bool {
+  @rim.outline is :arch(_)
+    and (circle.centre.x - @rim.place.at.x).abs() <= @slack()
+    and [-circle.radius, circle.radius].all(height => {
+      end = circle.centre + point(0.0, height)
+      contacts.any(contact => (contact - end).length() <= least_spread * circle.radius)
+    })
+}
+
 // Whether the part at `at`, if it's a circle, lies inside the rim and outside the other parts,
-// crosses none of them, and touches them at three different points or more.
+// crosses none of them, and either touches them at three different points or is wedged.
 fn Division.is_seated(self, at: Size) -> Bool {
   :circle(radius) = @parts[at].outline else return true
   circle = Circle { centre: @parts[at].place.at, radius }
@@ -116,10 +126,10 @@ fn Division.is_seated(self, at: Size) -> Bool {
     }
   }
 
-  contacts.size >= 3
+  contacts.size >= 3 or @is_wedged(circle, contacts)
 }
 
-// Whether every circle touches three supports, and crosses nothing in the opening that it's in.
+// Whether every circle is held by its supports, and crosses nothing in the opening that it's in.
 pub fn are_circles_seated(pieces: [Piece]) -> Bool {
   for division in divisions_of(pieces) {
     for at in 0..division.parts.size {

@@ -44,6 +44,19 @@ test "a circle on only two supports is caught" {
   expect not are_circles_seated(two_lights() + [part(:circle(0.25), 0.0, 1.0625.sqrt())])
 }
 
+test "two supports are enough only at the top and the bottom of a circle on an arch's axis" {
+  round = rim(:arch(Arch { half_width: 3.0, offset: 0.0, legs: 9.0 }))
+  light = part(:arch(Arch { half_width: 3.0, offset: 0.0, legs: 5.0 }), 0.0, -4.0)
+  expect are_circles_seated([round, light, part(:circle(2.0), 0.0, 1.0)])
+  expect not are_circles_seated([round, light, part(:circle(1.9), 0.0, each(0.9, 1.1))])
+  expect not are_circles_seated([round, part(:circle(3.0), 0.0, -4.0)])
+  expect not are_circles_seated([
+    rim(:circle(6.0)),
+    part(:circle(3.0), 0.0, 3.0),
+    part(:circle(3.0), 0.0, -3.0),
+  ])
+}
+
 test "a circle that has its three supports but crosses a fourth is caught" {
   light = part(:arch(Arch { half_width: 0.5, offset: 0.0, legs: 5.0 }), 0.0, each(0.8, 5.0.sqrt()))
   expect not are_circles_seated(two_lights() + [light, part(:circle(1.0), 0.0, 5.0.sqrt())])

@@ -112,7 +112,7 @@ def everything_in(shape):
         yield from everything_in(part)
 
 
-def check_circle(circle, rim, slack):
+def check_circle(circle, rim, pane, slack):
     assert rim.holds(circle.middle), "a circle is outside its opening"
     contacts = []
     for other in [rim] + [part for part in rim.parts if part is not circle]:
@@ -123,7 +123,11 @@ def check_circle(circle, rim, slack):
             assert space > -slack, "a circle crosses an arc"
             if space < slack and all(abs(nearest - known) > circle.radius / 20 for known in contacts):
                 contacts.append(nearest)
-    assert len(contacts) >= 3, "a circle doesn't touch three supports"
+    if len(contacts) < 3:
+        assert rim.is_light and abs(circle.middle.real - rim.middle.real) < slack, "a circle doesn't touch three supports"
+        for end in [circle.middle - 1j * circle.radius, circle.middle + 1j * circle.radius]:
+            assert any(abs(contact - end) < circle.radius / 20 for contact in contacts), "a circle isn't wedged"
+        assert circle.radius < pane + circle.bar + slack, "a circle is wedged where a pair would fit"
 
 
 def check_lobes(leaf, rim, slack):
@@ -307,7 +311,7 @@ def check_window(frame, opening, bar, pane, slack):
             assert part.bar < shape.bar, "the bars don't get thinner"
             assert part.holds_pane(pane - 2 * slack), "a main pane is too small"
             if part.is_circle:
-                check_circle(part, rim, slack)
+                check_circle(part, rim, pane, slack)
             elif part.lobes:
                 check_lobes(part, rim, slack)
 
