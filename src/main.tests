@@ -114,3 +114,12 @@ test "a change of unit changes neither what's accepted nor what's drawn" (a: u8,
     for places in 2..=4 { expect outcome(lengths, pointedness, places) == whole }
   })
 }
+
+test "a window isn't left without lights where its equals have room for them" with scenarios {
+  with_tool(() => {
+    (opening, pane) = each(("240x520:0", 112), ("240x160:0", 80), ("240x208", 84))
+    row = drawings("--pane {pane} --bar 6" + " {opening}".repeat(12))
+    expect row.all(window => window.contains("url(#emerald)"))
+    expect Set.of(row).size == 12
+  })
+}
