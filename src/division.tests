@@ -148,3 +148,27 @@ test "the last blank on the axis between two large circles gets a circle" {
 
   expect parts.any(part => part.spot is :centred(height) and height.is_near(87.3, 0.1))
 }
+
+// The parts of an arch's division, if it has lights.
+fn with_lights(arch: Arch, motif: Motif, min_pane: F64) -> List<Part>? {
+  parts = try divide(:arch(arch), motif, Sizes { bar: 6.0, min_pane })
+  if parts.size > 1 { parts } else { none }
+}
+
+test "whether a window has room for lights doesn't depend on its place in the row" (
+  seed: Int,
+  pointedness: u8,
+  legs: u8,
+) {
+  arch = Arch { half_width: 120.0, offset: F64(pointedness), legs: F64(legs) }
+  for min_pane in 50..120 by 5 {
+    row = List.filled_by(8, index => {
+      with_lights(arch, style.for_window(seed, index).motif(1), F64(min_pane))
+    })
+
+    for index, parts in row {
+      expect (parts is none) == (row[0] is none)
+      expect parts is none or not row[..index].has(parts)
+    }
+  }
+}

@@ -249,6 +249,9 @@ def check_no_room_left(shape, pane, slack):
     if rim and len(rim.parts) > 1:
         check_no_blank_left(rim, pane, slack)
     elif shape.is_light and not shape.lobes:
+        width = shape.right - shape.left - shape.bar
+        if shape.arcs[0].start.imag - shape.sill >= width:
+            assert width / 2 - 0.6 * shape.bar < pane + slack, "a tall light has room for two"
         assert shape.right - shape.left < 4 * (pane + shape.bar), "a wide light isn't subdivided"
         assert rim or not has_room_for_head(shape, pane, slack), "there's room for a head"
     elif shape.is_circle and rim:
