@@ -35,7 +35,8 @@
 - The frame stands outside the opening, and is the main bars' thickness divided by 0.6.
 - Each level adds its own bar around the opening that it subdivides, so a main mullion is a bundle
   that's thicker than `--bar`.
-- An arch gets two or three lights only if a circle fits above them too. Otherwise it gets a
+- An arch gets two or three lights only if a circle fits above them too. If it's too tight for its
+  style's lights, it gets two that are lower and blunter, or higher and sharper. Failing that, it gets a
   three-lobed head, if a pane still fits on its sill and the cusps leave a bar's width between them.
 - A circle becomes a rose if each petal can hold a foil. Otherwise it gets a foil, with fewer lobes
   if it needs them, or stays plain. The foils around a rose's hub each point a lobe away from it.

@@ -5,6 +5,7 @@ import ./foil { Foil, head_cusp }
 import ./gap
 import ./geometry { Arc, Arch, Circle, direction, point }
 import ./piece { Outline, Place, origin }
+import ./search
 import ./style { Motif, Petals }
 import ./tangent { Edge }
 
@@ -44,19 +45,29 @@ fn circles_in(edges: [Edge], sizes: Sizes) -> List<Circle> {
   gap.fill(edges, radius => sizes.allows(:circle(radius)))
 }
 
-// A row of `count` lights, with circles above them. Returns none if there's no room for a circle.
-fn lights_and_circles(arch: Arch, count: Int, motif: Motif, sizes: Sizes) -> List<Part>? {
+// How far the lights spring below their arch.
+fn light_drop(arch: Arch, motif: Motif) -> F64 {
+  motif.drop * min(arch.half_width, arch.legs / 2.0)
+}
+
+// One of `count` lights that stand side by side in the arch, or none if its pane is too small.
+fn light_in(arch: Arch, count: Int, motif: Motif, sizes: Sizes) -> Arch? {
   half_width = arch.half_width / F64(count)
-  drop = motif.drop * min(arch.half_width, arch.legs / 2.0)
   light = Arch {
     half_width,
     offset: half_width * light_pointedness(arch, motif),
-    legs: arch.legs - drop,
+    legs: arch.legs - light_drop(arch, motif),
   }
 
+  if sizes.allows(:arch(light)) { light } else { none }
+}
+
+// A row of `count` lights, with circles above them. Returns none unless there's room for both.
+fn lights_and_circles(arch: Arch, count: Int, motif: Motif, sizes: Sizes) -> List<Part>? {
+  light = try light_in(arch, count, motif, sizes)
   var parts = List<Part>(), head: List<Edge> = [:axis]
   for step in (count + 1) % 2..count by 2 {
-    at = point(F64(step) * half_width, -drop)
+    at = point(F64(step) * light.half_width, -light_drop(arch, motif))
     parts.push(Part { outline: :arch(light), spot: upright(at.x, at.y) })
     if step > 0 { head.push(:outside(light.left_arc(at))) }
     head.push(:tip(at + point(0.0, light.rise())))
@@ -70,6 +81,21 @@ fn lights_and_circles(arch: Arch, count: Int, motif: Motif, sizes: Sizes) -> Lis
   parts + circles.map(circle => {
     Part { outline: :circle(circle.radius), spot: upright(circle.centre.x, circle.centre.y) }
   })
+}
+
+// Two lights and a circle, for an arch that's too tight for the motif's own proportions. Lowering
+// the lights shrinks them and enlarges the circle, so this finds the range in which both fit.
+fn tight_lights_and_circles(arch: Arch, motif: Motif, sizes: Sizes) -> List<Part>? {
+  lowest = search.furthest(0.0, 1.0, share => {
+    light_in(arch, 2, motif.lowered(share), sizes) is not none
+  })
+
+  highest = search.furthest(lowest, 0.0, share => {
+    lights_and_circles(arch, 2, motif.lowered(share), sizes) is not none
+  })
+
+  // Each motif takes its own place in the range, so that the windows of a row still differ.
+  lights_and_circles(arch, 2, motif.lowered(highest + (lowest - highest) * motif.drop), sizes)
 }
 
 // Places a circle so that its top points away from the origin.
@@ -120,6 +146,10 @@ fn arch_proposals(arch: Arch, motif: Motif, sizes: Sizes) -> List<List<Part>> {
   var found = List<List<Part>>()
   for count in reverse 2..=motif.lights {
     if lights_and_circles(arch, count, motif, sizes) is some(parts) { found.push(parts) }
+  }
+
+  if found.is_empty() and tight_lights_and_circles(arch, motif, sizes) is some(parts) {
+    found.push(parts)
   }
 
   // The cusps have to leave a bar's width of glass between them.

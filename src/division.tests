@@ -27,18 +27,19 @@ test "two lights that spring level with their arch carry a circle as wide as eac
   expect parts[1].outline is :circle(radius) and radius.is_near(60.0, 1e-9)
 }
 
+test "lights are lowered only if their circle wouldn't fit above them" {
+  round = Outline.arch(Arch { half_width: 120.0, offset: 0.0, legs: 300.0 })
+  (min_pane, is_lowered) = each((69.9, false), (70.1, true), (110.0, true))
+  parts = divide(round, Motif { drop: 0.0, sharpening: 0.0 }, Sizes { bar: 10.0, min_pane }) else []
+  expect parts.size == 2
+  expect parts[0].spot is :paired(place) and (place.at.y < 0.0) == is_lowered
+}
+
 test "an arch only gets cusps if its lights would fit but its circle wouldn't" {
-  round = Arch { half_width: 120.0, offset: 0.0, legs: 300.0 }
-  expect divide(
-    :arch(round),
-    Motif { drop: 0.0, sharpening: 0.0 },
-    Sizes { bar: 10.0, min_pane: 69.9 },
-  )?.size == 2
-  expect divide(
-    :arch(round),
-    Motif { drop: 0.0, sharpening: 0.0 },
-    Sizes { bar: 10.0, min_pane: 70.1 },
-  ) == alone(:cusped(round))
+  // Two lights would have panes of up to 68.9, and there are no legs to lower them down.
+  low = Arch { half_width: 120.0, offset: 0.0, legs: 0.0 }
+  expect divide(:arch(low), Motif {}, Sizes { bar: 6.0, min_pane: 68.0 })?.size == 2
+  expect divide(:arch(low), Motif {}, Sizes { bar: 6.0, min_pane: 68.5 }) == alone(:cusped(low))
 }
 
 test "a circle gets fewer lobes, and then none, as the smallest pane grows" {

@@ -18,6 +18,11 @@ pub data Motif {
   petals: Petals = 6,
 }
 
+// The motif with its lights set somewhere from high and sharp, at 0, to low and blunt, at 1.
+pub fn Motif.lowered(self, share: F64) -> Motif {
+  Motif { ..self, drop: 0.15 + 0.6 * share, sharpening: 0.25 * (1.0 - share) }
+}
+
 // The levels use the motifs in turn. Nothing else is chosen as a window is designed, so openings
 // of the same shape and level always get the same tracery.
 pub data Style { motifs: [Motif; 3] = [Motif {}; 3] }
@@ -38,12 +43,7 @@ pub fn for_window(seed: Int, index: Size) -> Style {
 
   // Steps of the golden ratio never repeat, and put neighbours far apart.
   spread = (family.float() + golden_step * F64(index)).floor_mod(1.0)
-  main = Motif {
-    lights: in_turn([2, 3, 2, 2, 3], turn),
-    drop: 0.15 + 0.6 * spread,
-    sharpening: 0.25 * (1.0 - spread),
-  }
-
+  main = Motif { lights: in_turn([2, 3, 2, 2, 3], turn) }.lowered(spread)
   second = Motif {
     ..shared,
     lights: if main.lights == 2 { in_turn([2, 2, 3, 2, 2], turn) } else { 2 },
