@@ -292,6 +292,21 @@ def check_layout(picture, groups, frames, slack):
     assert bottom - sill_lines[0] < max(widths), "the picture is mostly wall"
 
 
+def check_paint(picture, groups):
+    """The glass shows in front of the wall, and the stone shows in front of the glass."""
+    assert list(picture)[-len(groups) :] == groups, "something is painted over the windows"
+    gradients = {f"url(#{gradient.get('id')})" for gradient in picture.iter(SVG + "radialGradient")}
+    wall = picture.find(SVG + "rect").get("fill")
+    for glass, stone, _sill in groups:
+        assert glass.get("class") == "glass", "the glass hides the stone"
+        for path in glass:
+            assert path.get("fill").startswith("#") or path.get("fill") in gradients, "a pane has no colour"
+        assert stone.get("fill") == "none", "the stone hides the glass"
+        assert stone.get("stroke-linejoin") == "round", "a cusp's bar juts into its pane"
+        assert [layer.get("class") for layer in stone] == ["bars", "faces"] * (len(stone) // 2), "a face is hidden"
+        assert all(layer.get("stroke", wall) != wall for layer in stone), "a bar can't be seen"
+
+
 def check_window(frame, opening, bar, pane, slack):
     width, height, pointedness = opening
     arc = frame.arcs[0]
@@ -329,6 +344,7 @@ def check_row(openings, bar, pane, seed):
         frames = [read_window(group) for group in groups]
         assert len(frames) == len(openings)
         check_layout(picture, groups, frames, slack)
+        check_paint(picture, groups)
         for frame, opening in zip(frames, openings):
             check_window(frame, opening, bar, pane, slack)
     except Exception:
