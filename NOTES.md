@@ -3,7 +3,8 @@
 ## Open questions about the spec
 - **What is a "main pane", and what is its size?** Here it's each arched light, each circle and each
   lobe of a foil. Its size is the diameter of the largest disc that fits in its glass, clear of the
-  bars. The three-cornered scraps between them aren't main panes, and may be smaller.
+  bars. The three-cornered scraps between them aren't main panes, and may be smaller. A light with a
+  three-lobed head is one pane, so its lobes may be smaller too.
 - **How is pointedness measured?** Here 0 is a round arch and 1 an equilateral one: each arc's centre
   lies that many half-widths beyond the middle of the opening.
 - **Are "leaf-shaped openings" something other than foils?** Here they're the foils, and the
@@ -12,6 +13,16 @@
   pane that keeps the window symmetric. Filling some blanks takes a circle that rests on the tip of a
   light, where its two arcs end, and I count that as touching those arcs. A few take one that's held
   at only its top and its bottom. The alternative is to leave those blanks empty.
+- **Should a large foil give way to more bars?** Here a circle keeps one foil, with lobes up to about
+  three panes across, until it has room for a rose of foils. A rose of plain circles would fit sooner.
+- **Are "mirrored openings" also the windows at mirrored places in a row?** Here they're only the
+  openings within one window. In a row of five, the first and the last get different tracery, with
+  different lobes, even if they're the same size. The alternative is to make such pairs match.
+- **Should equal openings differ when they have no room for lights?** Here they're identical. They
+  could differ in their cusps or their glass.
+- **Is a limit of a thousand panes across right?** The spec has none. It keeps one window's SVG to
+  about 700 MB, but it also refuses a tiny pane when thick bars would keep the picture small, and it
+  doesn't limit a row. The alternative is to write the SVG as it's drawn, and limit the pieces.
 
 ## Rules that must always hold
 1. Every circle touches the arcs that support it, and crosses no arc.
