@@ -1,28 +1,10 @@
 # Notes
 
 ## Open questions about the spec
-- **What is a "main pane", and what is its size?** Here it's each arched light, each circle and each
-  lobe of a foil. Its size is the diameter of the largest disc that fits in its glass, clear of the
-  bars. The three-cornered scraps between them aren't main panes, and may be smaller. A light with a
-  three-lobed head is one pane, so its lobes may be smaller too.
-- **How is pointedness measured?** Here 0 is a round arch and 1 an equilateral one: each arc's centre
-  lies that many half-widths beyond the middle of the opening.
-- **Are "leaf-shaped openings" something other than foils?** Here they're the foils, and the
-  three-lobed heads of the lights.
-- **When is there "no room for more"?** Here it's when no blank would hold a circle with the smallest
-  pane that keeps the window symmetric. Filling some blanks takes a circle that rests on the tip of a
-  light, where its two arcs end, and I count that as touching those arcs. A few take one that's held
-  at only its top and its bottom. The alternative is to leave those blanks empty.
-- **Should a large foil give way to more bars?** Here a circle keeps one foil, with lobes up to about
-  three panes across, until it has room for a rose of foils. A rose of plain circles would fit sooner.
-- **Are "mirrored openings" also the windows at mirrored places in a row?** Here they're only the
-  openings within one window. In a row of five, the first and the last get different tracery, with
-  different lobes, even if they're the same size. The alternative is to make such pairs match.
-- **Should equal openings differ when they have no room for lights?** Here they're identical. They
-  could differ in their cusps or their glass.
-- **Is a limit of a thousand panes across right?** The spec has none. It keeps one window's SVG to
-  about 700 MB, but it also refuses a tiny pane when thick bars would keep the picture small, and it
-  doesn't limit a row. The alternative is to write the SVG as it's drawn, and limit the pieces.
+- **Is an undivided opening cut when the cutter doesn't fit in it?** That takes an opening that's
+  smaller than `--pane`. Here it isn't a main pane, so it stays solid like any other small hole, and
+  the window has only its edge.
+- **Does a scale have to be whole?** Here it doesn't, so 1:12.5 is accepted.
 
 ## Rules that must always hold
 1. Every circle touches the arcs that support it, and crosses no arc.
@@ -36,10 +18,22 @@
 8. Subdividing goes on until the bars leave no room for more. No blank above the lights or in a rose
    would hold another pane, either on the axis or as one of a mirrored pair, and no opening is left
    whole while a foil or a three-lobed head would fit.
+9. The holes are exactly the picture's glass, less those too small for the cutter. So no bar comes out
+   thinner than it's drawn, and each window's stone stays one piece.
+10. Every main pane is cut, and mirrored holes are cut or left together, with the same glass and
+    figures but for the sign of `x`.
+11. `--unit`, `--scale`, `--cutter`, `--cut` and `--list` never change a design.
 
 ## Other rules
+- A main pane is an arched light, a circle or a lobe of a foil. Its size is the diameter of the largest
+  disc that fits in its glass, clear of the bars. The scraps between them may be smaller, and so may
+  the lobes of a three-lobed head, whose light is one pane.
+- Each arc of an arch has its centre as many half-widths beyond the middle as its pointedness.
+- The leaf-shaped openings are the foils, and the three-lobed heads of the lights.
+- Mirroring is within one window. Windows at mirrored places in a row get different tracery.
 - It's the centre lines of the bars that touch, so tangent bars merge into one piece of stone.
-- A circle rests on the tip of a light only where there's no room for one between smooth edges.
+- A circle rests on the tip of a light only where there's no room for one between smooth edges. That
+  counts as touching the light's arcs.
 - A circle touches three supports, unless the only room is on an arch's axis, where it may be wedged
   between what's above it and what's below.
 - Foils and three-lobed heads are never subdivided, and the scraps behind their cusps stay blank.
@@ -59,3 +53,9 @@
   it. So does a pane that's that close to a thousandth of the width.
 - A window's design depends on the seed and its position in the row, so adding one at the end leaves
   the others as they were.
+- A hole is all the glass that's connected. So where thick bars meet between a foil's cusps, its lobes
+  and its middle are separate holes, and a scrap that's pinched shut is two.
+- A hole that's within a billionth of the cutter counts as holding it.
+- A figure that's halfway between two that can be printed is rounded away from zero.
+- The cutting drawing has the picture's size and coordinates, and one group of numbers for the whole
+  row. Its line is 0.1 mm wide as cut, or a quarter of the thinnest bar if that's less.
