@@ -123,3 +123,40 @@ test "a window isn't left without lights where its equals have room for them" wi
     expect Set.of(row).size == 12
   })
 }
+
+test "with a unit, the picture states its size as cut, and is otherwise the same" with scenarios {
+  (options, size) = each(
+    ("--unit mm", "width='334.8mm' height='603.5mm'"),
+    ("--unit cm --scale 1", "width='3348mm' height='6035mm'"),
+    ("--unit m --scale 1000", "width='334.8mm' height='603.5mm'"),
+    ("--unit in --scale 2.5", "width='133.92in' height='241.4in'"),
+    ("--unit ft --scale 24", "width='167.4in' height='301.75in'"),
+  )
+
+  with_tool(() => {
+    plain = run_command("--pane 30 --bar 6 240x518.7:0").stdout
+    expect plain.starts_with(
+      "<svg xmlns='http://www.w3.org/2000/svg' viewBox='0 -561.1 334.8 603.5'>\n"
+    )
+    expect run_command("--pane 30 --bar 6 240x518.7:0 {options}").stdout
+      == plain.replace("603.5'>", "603.5' {size}>")
+  })
+}
+
+test "a refusal names its option, and nothing is saved" with scenarios {
+  (options, name) = each(
+    ("--scale 1", "--scale"),
+    ("--scale 25", "--unit"),
+    ("--unit yd", "--unit"),
+    ("--unit inch", "--unit"),
+    ("--unit mm --scale 0.99", "--scale"),
+    ("--unit mm --scale 1001", "--scale"),
+    ("--unit mm --scale nan", "--scale"),
+  )
+
+  with_tool(() => {
+    run = run_command("--bar 40 --pane 380 900x2100 -o saved {options}")
+    expect run.exit_code == 2 and run.stdout == "" and run.stderr.contains(name)
+    expect read_file("saved") is none
+  })
+}

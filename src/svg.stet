@@ -3,6 +3,7 @@ import markup
 import ./glass
 import ./path { Precision, path_data }
 import ./piece { Piece, Window }
+import ./scale { Scale }
 
 const wall_color = "#37332f"
 const stone_color = "#d9cfba"
@@ -68,7 +69,14 @@ fn draw_window(window: Window, middle: F64, precision: Precision) -> Html {
   "<g class='window' transform='translate({shift})'>\n{parts}</g>\n"
 }
 
-pub fn draw_row(windows: [Window], precision: Precision) -> Text {
+// A length as cut, with its unit. It has 12 significant digits, which leaves out rounding errors.
+fn true_size(length: F64, scale: Scale) -> Text {
+  size = scale.as_cut(length)
+  "{Precision.to_show(size * 1e-7).text(size)}{scale.unit.measure.symbol}"
+}
+
+// With a scale, the picture states its size.
+pub fn draw_row(windows: [Window], precision: Precision, scale: Scale?) -> Text {
   require windows.size > 0
 
   margin = 0.12 * windows.sum(window => sill_width(window)) / F64(windows.size)
@@ -82,9 +90,12 @@ pub fn draw_row(windows: [Window], precision: Precision) -> Text {
 
   top = precision.text(-tallest - margin)
   width = precision.text(right)
-  height = precision.text(tallest + deepest + 2.0 * margin)
+  full_height = tallest + deepest + 2.0 * margin
+  height = precision.text(full_height)
+  true_width = scale.map(given => true_size(right, given))
+  true_height = scale.map(given => true_size(full_height, given))
   document: Html = """
-    <svg xmlns='http://www.w3.org/2000/svg' viewBox='0 {top} {width} {height}'>
+    <svg xmlns='http://www.w3.org/2000/svg' viewBox='0 {top} {width} {height}' width='{true_width}' height='{true_height}'>
     <title>Gothic window tracery</title>
     {glass.definitions()}<rect fill='{wall_color}' y='{top}' width='{width}' height='{height}'/>
     {drawn}</svg>
