@@ -45,7 +45,7 @@ pub fn head_lobe_radius(arch: Arch) -> F64 {
 }
 
 // The right half of a three-lobed head: from the leg to the cusp, and from there to the apex.
-fn head_arcs(arch: Arch) -> [Arc; 2] {
+pub fn head_arcs(arch: Arch) -> [Arc; 2] {
   radius = head_lobe_radius(arch)
   lower = point(arch.half_width - radius, 0.0)
   upper = direction(arch.sweep()) * (arch.radius() - radius) - point(arch.offset, 0.0)

@@ -9,17 +9,24 @@ pub fn point(x: F64, y: F64) -> Point { vectors.vec2(x, y) }
 // The unit vector at `angle` radians, counterclockwise from the x axis.
 pub fn direction(angle: F64) -> Point { point(angle.cos(), angle.sin()) }
 
+// The angle of a vector, counterclockwise from the x axis.
+pub fn angle_of(toward: Point) -> F64 { toward.y.atan2(toward.x) }
+
+// The point's mirror image in x = 0.
+pub fn mirror(at: Point) -> Point { point(-at.x, at.y) }
+
 pub data Circle { centre: Point, radius: F64 }
+
+pub fn Circle.inset(self, distance: F64) -> Circle { Circle { ..self, radius: @radius - distance } }
 
 // The part of a circle that runs counterclockwise from the angle `start`, for `sweep` radians.
 pub data Arc { circle: Circle, start: F64 = 0.0, sweep: F64 = tau }
 
-fn Arc.at(self, angle: F64) -> Point { @circle.centre + direction(angle) * @circle.radius }
+pub fn Arc.at(self, angle: F64) -> Point { @circle.centre + direction(angle) * @circle.radius }
 
 // Whether `target` lies between the rays from the arc's centre through its two ends.
 fn Arc.faces(self, target: Point) -> Bool {
-  toward = target - @circle.centre
-  (toward.y.atan2(toward.x) - @start).floor_mod(tau) <= @sweep
+  (angle_of(target - @circle.centre) - @start).floor_mod(tau) <= @sweep
 }
 
 // The distance from `target` to the nearest point of the arc.
@@ -29,6 +36,21 @@ pub fn Arc.distance(self, target: Point) -> F64 {
   }
 
   min((target - @at(@start)).length(), (target - @at(@start + @sweep)).length())
+}
+
+// How far the arc reaches along the unit vector `toward`.
+pub fn Arc.reach(self, toward: Point) -> F64 {
+  if @faces(@circle.centre + toward * @circle.radius) {
+    return @circle.centre.dot(toward) + @circle.radius
+  }
+
+  max(@at(@start).dot(toward), @at(@start + @sweep).dot(toward))
+}
+
+// The arc's mirror image in x = 0.
+pub fn Arc.mirrored(self) -> Arc {
+  circle = Circle { ..@circle, centre: mirror(@circle.centre) }
+  Arc { circle, start: pi - @start - @sweep, sweep: @sweep }
 }
 
 // A pointed arch on two straight legs. Its origin is the middle of its springing line, where the

@@ -1,0 +1,16 @@
+// Checks that the tests of several modules share.
+import ./geometry { Point }
+import ./patch { Patch }
+
+// The patch is closed, and holds its disc. `room` is how far a point is from the stone, which has
+// to be zero all along the patch's sides.
+pub fn check_patch(patch: Patch, slack: F64, room: fn(Point) -> F64) {
+  for at, side in patch.sides {
+    next = patch.sides[(at + 1) % patch.sides.size]
+    expect (side.at(1.0) - next.at(0.0)).length() <= slack
+    expect [0.0, 0.3, 0.5, 1.0].all(share => room(side.at(share)).abs() <= slack)
+    expect side.distance(patch.disc.centre) >= patch.disc.diameter / 2.0 - slack
+  }
+
+  expect patch.disc.diameter > 0.0 and room(patch.disc.centre) >= patch.disc.diameter / 2.0 - slack
+}
