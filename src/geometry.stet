@@ -19,6 +19,17 @@ pub data Circle { centre: Point, radius: F64 }
 
 pub fn Circle.inset(self, distance: F64) -> Circle { Circle { ..self, radius: @radius - distance } }
 
+// The angle at this circle's centre between the other's centre and either point where they cross.
+// Returns none unless they cross. The factors keep their digits where the circles barely do.
+pub fn Circle.crossing_angle(self, other: Circle) -> F64? {
+  apart = (other.centre - @centre).length()
+  overlap = @radius + other.radius - apart
+  (sticks_out, other_sticks_out) = (apart + @radius - other.radius, apart + other.radius - @radius)
+  if overlap <= 0.0 or sticks_out <= 0.0 or other_sticks_out <= 0.0 { return none }
+  2.0 * (overlap * other_sticks_out).sqrt()
+    .atan2((sticks_out * (@radius + other.radius + apart)).sqrt())
+}
+
 // The part of a circle that runs counterclockwise from the angle `start`, for `sweep` radians.
 pub data Arc { circle: Circle, start: F64 = 0.0, sweep: F64 = tau }
 
@@ -98,6 +109,14 @@ pub fn Arch.largest_disc(self) -> F64 {
 expect Arch { half_width: 2.0, offset: 2.0, legs: 9.0 }.largest_disc() == 4.0
 expect Arch { half_width: 2.0, offset: 2.0, legs: 0.0 }.largest_disc() == 3.0
 expect Arch { half_width: 2.0, offset: 0.0, legs: 1.0 }.largest_disc() == 3.0
+
+test "circles cross unless they're apart, or one is inside the other" {
+  circle = Circle { centre: point(1.0, 1.0), radius: 4.0 }
+  expect circle.crossing_angle(Circle { centre: point(1.0, 6.0), radius: 3.0 }) is some(angle)
+    and angle.cos().is_near(0.8, 1e-12)
+  expect circle.crossing_angle(Circle { centre: point(1.0, 3.0), radius: each(1.0, 7.0) }) is none
+  expect circle.crossing_angle(Circle { centre: point(1.0, 9.0), radius: 3.0 }) is none
+}
 
 test "an equilateral arch is as tall as its triangle" {
   arch = Arch { half_width: 1.0, offset: 1.0, legs: 3.0 }
