@@ -29,6 +29,15 @@ pub type Spot =
   | hanging(height: F64)  // The part is centred, and upside down.
   | paired(Place)         // The part is here, and at the mirror image of here.
 
+// Where the part is, or the one on the right if it's paired.
+pub fn Spot.place(self) -> Place {
+  match self {
+    :centred(height) => Place { ..origin, at: point(0.0, height) }
+    :hanging(height) => Place { at: point(0.0, height), up: point(0.0, -1.0) }
+    :paired(place) => place
+  }
+}
+
 pub data Part { outline: Outline, spot: Spot }
 
 // Lights follow their arch, but are never sharper than equilateral. A large circle would have only

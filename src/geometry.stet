@@ -58,6 +58,11 @@ pub fn Arc.reach(self, toward: Point) -> F64 {
   max(@at(@start).dot(toward), @at(@start + @sweep).dot(toward))
 }
 
+// The part of the arc that lies between two shares of its sweep.
+pub fn Arc.between(self, first: F64, last: F64) -> Arc {
+  Arc { ..self, start: @start + @sweep * first, sweep: @sweep * (last - first) }
+}
+
 // The arc's mirror image in x = 0.
 pub fn Arc.mirrored(self) -> Arc {
   circle = Circle { ..@circle, centre: mirror(@circle.centre) }
@@ -98,6 +103,17 @@ pub fn Arch.inset(self, distance: F64) -> Arch {
   Arch { ..self, half_width: @half_width - distance }
 }
 
+// How far `target` is outside the arch, if its legs went on for ever. It's negative inside.
+pub fn Arch.distance_outside(self, target: Point) -> F64 {
+  from_centre = point(target.x.abs() + @offset, max(target.y, 0.0))
+  is_over_tip = point(@offset, @rise()).cross(from_centre) > 0.0
+  if is_over_tip {
+    (target - point(0.0, @rise())).length()
+  } else {
+    from_centre.length() - @radius()
+  }
+}
+
 // The diameter of the largest disc that fits between the arch and its sill.
 pub fn Arch.largest_disc(self) -> F64 {
   if @legs >= @half_width { return 2.0 * @half_width }
@@ -116,6 +132,17 @@ test "circles cross unless they're apart, or one is inside the other" {
     and angle.cos().is_near(0.8, 1e-12)
   expect circle.crossing_angle(Circle { centre: point(1.0, 3.0), radius: each(1.0, 7.0) }) is none
   expect circle.crossing_angle(Circle { centre: point(1.0, 9.0), radius: 3.0 }) is none
+}
+
+test "the distance from an arch is to its leg, its arc or its tip" {
+  arch = Arch { half_width: 2.0, offset: 3.0, legs: 5.0 }
+  (target, distance) = each(
+    (point(-3.0, -9.0), 1.0),
+    (point(1.0, 0.0), -1.0),
+    (point(5.0, 6.0), 5.0),
+    (point(0.0, 6.0), 2.0),
+  )
+  expect arch.distance_outside(target) == distance
 }
 
 test "an equilateral arch is as tall as its triangle" {

@@ -1,6 +1,7 @@
 // A connected patch of glass, and the lines and arcs around it.
+import math { tau }
 import ./division { Spot }
-import ./geometry { Arc, Point, mirror }
+import ./geometry { Arc, Point, angle_of, mirror }
 
 // Part of the outline of a patch. It runs with the glass on its left.
 pub type Side =
@@ -14,6 +15,31 @@ pub fn Side.at(self, share: F64) -> Point {
     :line(from, to) => from * (1.0 - share) + to * share
     :inside(arc) => arc.at(arc.start + arc.sweep * share)
     :outside(arc) => arc.at(arc.start + arc.sweep * (1.0 - share))
+  }
+}
+
+// The share of the way along at which the side reaches a point on its line or its circle.
+pub fn Side.share_at(self, target: Point) -> F64 {
+  match self {
+    :line(from, to) => (target - from).dot(to - from) / (to - from).length_squared()
+    :inside(arc) => (angle_of(target - arc.circle.centre) - arc.start).floor_mod(tau) / arc.sweep
+    :outside(arc) => 1.0 - Side.inside(arc).share_at(target)
+  }
+}
+
+// The part that lies between two shares of the way along.
+pub fn Side.between(self, first: F64, last: F64) -> Side {
+  match self {
+    :line(_, _) => :line(@at(first), @at(last))
+    :inside(arc) => :inside(arc.between(first, last))
+    :outside(arc) => :outside(arc.between(1.0 - last, 1.0 - first))
+  }
+}
+
+pub fn Side.length(self) -> F64 {
+  match self {
+    :line(from, to) => (to - from).length()
+    :inside(arc) | :outside(arc) => arc.circle.radius * arc.sweep
   }
 }
 

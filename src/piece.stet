@@ -24,6 +24,15 @@ pub fn Outline.pane_size(self, bar: F64) -> F64 {
   }
 }
 
+// The radius of the circle or the arcs that the outline follows or fits inside.
+pub fn Outline.radius(self) -> F64 {
+  match self {
+    :arch(arch) | :cusped(arch) => arch.radius()
+    :circle(radius) => radius
+    :foil(foil) => foil.radius
+  }
+}
+
 // Where an outline's origin is, and the unit vector that its y axis points along.
 pub data Place { at: Point, up: Point }
 

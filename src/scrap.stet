@@ -10,7 +10,7 @@ import ./piece { Place, origin }
 // bar that's thinner than this share of the opening's radius. Such a bar counts as this thick.
 const thinnest_bar = 2e-11
 
-fn half_of(bar: F64, radius: F64) -> F64 { max(bar, thinnest_bar * radius) / 2.0 }
+pub fn half_of(bar: F64, radius: F64) -> F64 { max(bar, thinnest_bar * radius) / 2.0 }
 
 // The scrap behind a cusp that points down the y axis, or none if the bars cover it. Two lobes
 // touch the circle of this radius from inside, at `half_turn` on each side of the axis.

@@ -132,7 +132,7 @@ fn intersect(base: Circle, first: Plane, second: Plane) -> List<Circle> {
 }
 
 // The answers treat each arc as a whole circle, and may be meaningless, so they need checking.
-fn propose(edges: [Edge; 3], is_centred: Bool) -> List<Circle> {
+pub fn propose(edges: [Edge; 3], is_centred: Bool) -> List<Circle> {
   // Measuring from the smallest circle loses the fewest digits.
   at = edges.find_min_by(edge => edge.signed_circle()?.radius.abs() else F64.infinity())
     else panic("there are three edges")
