@@ -3,16 +3,16 @@ import markup
 import ./piece { Piece }
 
 // Each glass is bright where the light comes through it, and deep toward its bars.
-table Glass | bright: Str | deep: Str {
-  sapphire  | "#5b9be8"   | "#16307c"
-  ruby      | "#e5533f"   | "#7d1224"
-  gold      | "#ffe590"   | "#d68a17"
-  emerald   | "#7ad69c"   | "#12654a"
-  violet    | "#b88be0"   | "#4a2182"
+pub table Glass | bright: Str | deep: Str {
+  sapphire      | "#5b9be8"   | "#16307c"
+  ruby          | "#e5533f"   | "#7d1224"
+  gold          | "#ffe590"   | "#d68a17"
+  emerald       | "#7ad69c"   | "#12654a"
+  violet        | "#b88be0"   | "#4a2182"
 }
 
 // The colour depends only on a piece's outline and level, so mirrored openings match.
-fn glass_of(piece: Piece) -> Glass {
+pub fn glass_of(piece: Piece) -> Glass {
   if piece.role is :rim {
     return if piece.outline is :circle(_) { :sapphire } else { :ruby }
   }

@@ -43,6 +43,22 @@ pub fn Place.locate(self, local: Point) -> Point {
   @at + point(@up.y, -@up.x) * local.x + @up * local.y
 }
 
+// Converts a direction to the outline's own coordinates.
+pub fn Place.local_direction(self, toward: Point) -> Point {
+  point(toward.cross(@up), toward.dot(@up))
+}
+
+// The place's mirror image in x = 0.
+pub fn Place.mirrored(self) -> Place {
+  Place { at: point(-@at.x, @at.y), up: point(-@up.x, @up.y) }
+}
+
+// Carries the place along with the origin, as that moves to `place`.
+pub fn Place.moved(self, place: Place) -> Place {
+  turn = Place { ..place, at: point(0.0, 0.0) }
+  Place { at: place.locate(@at), up: turn.locate(@up) }
+}
+
 pub type Role =
   | opening  // It holds a main pane, or the next level of tracery.
   | rim      // It runs around a subdivided opening, and its glass shows between the parts.
@@ -56,10 +72,7 @@ pub data Piece {
 }
 
 // The piece's mirror image in x = 0. An outline is symmetric, so only its place changes.
-pub fn Piece.mirrored(self) -> Piece {
-  place = Place { at: point(-@place.at.x, @place.at.y), up: point(-@place.up.x, @place.up.y) }
-  Piece { ..self, place }
-}
+pub fn Piece.mirrored(self) -> Piece { Piece { ..self, place: @place.mirrored() } }
 
 pub fn Piece.raised(self, height: F64) -> Piece {
   Piece { ..self, place: Place { ..@place, at: point(@place.at.x, @place.at.y + height) } }
@@ -74,10 +87,7 @@ pub fn Piece.inverted(self) -> Piece {
 }
 
 // Carries the piece along with the origin, as that moves to `place`.
-pub fn Piece.moved(self, place: Place) -> Piece {
-  turn = Place { ..place, at: point(0.0, 0.0) }
-  Piece { ..self, place: Place { at: place.locate(@place.at), up: turn.locate(@place.up) } }
-}
+pub fn Piece.moved(self, place: Place) -> Piece { Piece { ..self, place: @place.moved(place) } }
 
 // The pieces are placed relative to the opening's origin. Each comes after the one that it's in.
 pub data Window { opening: Arch, pieces: List<Piece> }
