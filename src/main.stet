@@ -3,11 +3,12 @@ import cli
 import io
 import system
 import ./division { Sizes }
+import ./gels
 import ./geometry { Arch }
 import ./opening { Length }
 import ./path { Precision }
 import ./piece { Window }
-import ./scale { Reduction, Scale, Unit }
+import ./scale { Cutting, Reduction, Scale, Unit }
 import ./style
 import ./svg
 import ./tracery
@@ -21,7 +22,9 @@ data Options {
   seed: Int = 1,      // chooses the family of designs
   unit: Unit?,        // what the lengths are in, so that the SVG prints at its true size
   scale: Reduction?,  // makes the piece at 1:N, from 1, the default, to 1000
-  out: cli.File?,     // where to save the SVG, in place of printing it
+  list: Bool,         // lists each hole's glass and size as cut, in place of the picture
+  cutter: Length?,    // the real cutter's diameter, or a tenth of the smallest pane as cut
+  out: cli.File?,     // where to save the output, in place of printing it
 }
 
 type Openings = List<Text> where it.size > 0
@@ -32,18 +35,31 @@ Options is cli.Cli {
   pane as "--pane LENGTH",
   out as "-o --out FILE",
   unit as "--unit",
-  scale as "--scale N"
+  scale as "--scale N",
+  cutter as "--cutter LENGTH"
 }
+
+type Output = picture(Scale?) | list(Cutting)
 
 // The ways in which options can be wrong together.
 table Refusal        | message: Str {
   scale_without_unit | "--scale needs --unit"
+  list_without_unit  | "--list needs --unit"
+  unused_cutter      | "--cutter needs --list"
+  wide_cutter        | "--cutter is wider than the smallest pane as cut"
 }
 
-fn Options.true_scale(self) -> Scale? {
-  if @unit is some(unit) { return Scale { unit, reduction: @scale else 1.0 } }
-  if @scale is not none { fail Refusal.scale_without_unit }
-  none
+fn Options.output(self) -> Output {
+  if @cutter is not none and not @list { fail Refusal.unused_cutter }
+  unit = @unit else {
+    if @list { fail Refusal.list_without_unit }
+    if @scale is not none { fail Refusal.scale_without_unit }
+    return :picture(none)
+  }
+
+  true_scale = Scale { unit, reduction: @scale else 1.0 }
+  if not @list { return :picture(true_scale) }
+  :list(true_scale.cutting(@cutter, @pane) else fail Refusal.wide_cutter)
 }
 
 fn report_error(exit_code: u8, message: Str) -> u8 {
@@ -58,7 +74,7 @@ fn read_arch(text: Str, min_pane: Length) -> Arch {
 
 fn main() -> u8 {
   options = cli.read<Options>("tracery") catch e { return cli.report(e) }
-  true_scale = options.true_scale() catch refusal { return report_error(2, refusal.message) }
+  output = options.output() catch refusal { return report_error(2, refusal.message) }
   sizes = Sizes { bar: options.bar, min_pane: opening.least_reaching(options.pane) }
   var windows = List<Window>()
   for index, text in options.openings {
@@ -69,9 +85,14 @@ fn main() -> u8 {
     windows.push(tracery.design(arch, sizes, style.for_window(options.seed, index)))
   }
 
-  picture = svg.draw_row(windows, Precision.to_show(min(options.bar, options.pane)), true_scale)
-  io.save_or_print(options.out?.path(), add => add(picture)) catch e {
-    return report_error(1, "couldn't write the picture: {e}")
+  precision = Precision.to_show(min(options.bar, options.pane))
+  (name, text) = match output {
+    :picture(true_scale) => ("picture", svg.draw_row(windows, precision, true_scale))
+    :list(cutting) => ("list", gels.list(windows, cutting))
+  }
+
+  io.save_or_print(options.out?.path(), add => add(text)) catch e {
+    return report_error(1, "couldn't write the {name}: {e}")
   }
 
   0

@@ -152,11 +152,132 @@ test "a refusal names its option, and nothing is saved" with scenarios {
     ("--unit mm --scale 0.99", "--scale"),
     ("--unit mm --scale 1001", "--scale"),
     ("--unit mm --scale nan", "--scale"),
+    ("--list", "--list"),
+    ("--list", "--unit"),
+    ("--cutter 6", "--cutter"),
+    ("--unit mm --cutter 6", "--cutter"),
+    ("--list --unit mm --cutter 0.0000009", "--cutter"),
+    ("--list --unit mm --cutter 2e9", "--cutter"),
+    ("--list --unit mm --cutter 380.00001", "--cutter"),
+    ("--list --unit mm --scale 25 --cutter 16", "--cutter"),
   )
 
   with_tool(() => {
     run = run_command("--bar 40 --pane 380 900x2100 -o saved {options}")
     expect run.exit_code == 2 and run.stdout == "" and run.stderr.contains(name)
     expect read_file("saved") is none
+  })
+}
+
+fn check_list(arguments: Str, lines: Str) {
+  expected = "window,hole,glass,x,top,width,height\n{lines}\n"
+  with_tool(() => {
+    expect run_command("--list {arguments}") == CommandResult { stdout: expected }
+    expect run_command("--list {arguments} -o gels.csv") == CommandResult {}
+    expect read_file("gels.csv") == expected
+  })
+}
+
+test "an opening with no tracery is one hole" with scenarios {
+  check_list(
+    "--unit mm --bar 30 --pane 500 450x1800:2",
+    """
+      1,1,sapphire,0.0,1800.0,450.0,1800.0
+      """,
+  )
+}
+
+test "scraps are listed, by highest top and then lowest x" with scenarios {
+  check_list(
+    "--unit mm --cutter 6 --bar 40 --pane 380 --seed 5 900x2100",
+    """
+      1,1,ruby,0.0,2076.8,229.1,81.2
+      1,2,emerald,0.0,1974.4,638.6,638.6
+      1,3,ruby,-341.9,1666.6,176.2,455.6
+      1,4,ruby,341.9,1666.6,176.2,455.6
+      1,5,sapphire,-225.0,1357.2,386.0,1357.2
+      1,6,sapphire,225.0,1357.2,386.0,1357.2
+      1,7,ruby,0.0,1304.8,160.2,144.9
+      1,8,ruby,-358.2,1282.6,76.1,126.0
+      1,9,ruby,-91.8,1282.6,76.1,126.0
+      1,10,ruby,91.8,1282.6,76.1,126.0
+      1,11,ruby,358.2,1282.6,76.1,126.0
+      """,
+  )
+}
+
+test "a cutter as wide as the pane cuts only the main panes here" with scenarios {
+  check_list(
+    "--unit mm --cutter 380 --bar 40 --pane 380 --seed 5 900x2100",
+    """
+      1,1,emerald,0.0,1974.4,638.6,638.6
+      1,2,sapphire,-225.0,1357.2,386.0,1357.2
+      1,3,sapphire,225.0,1357.2,386.0,1357.2
+      """,
+  )
+}
+
+test "feet are listed in inches, and each window counts its own holes" with scenarios {
+  check_list(
+    "--unit ft --bar 0.15 --pane 0.8 --seed 20 1.2x5:2 3x7",
+    """
+      1,1,sapphire,0.00,58.74,12.60,58.74
+      2,1,ruby,0.00,82.96,9.89,3.57
+      2,2,gold,0.00,77.88,25.53,25.53
+      2,3,sapphire,-8.21,77.07,7.48,7.48
+      2,4,sapphire,8.21,77.07,7.48,7.48
+      2,5,ruby,-13.75,64.53,6.70,17.38
+      2,6,ruby,13.75,64.53,6.70,17.38
+      2,7,sapphire,-8.21,60.64,7.48,7.48
+      2,8,sapphire,8.21,60.64,7.48,7.48
+      2,9,sapphire,-9.00,52.25,15.12,52.25
+      2,10,sapphire,9.00,52.25,15.12,52.25
+      2,11,ruby,0.00,50.31,5.96,5.29
+      2,12,ruby,-14.26,49.13,2.63,4.31
+      2,13,ruby,-3.74,49.13,2.63,4.31
+      2,14,ruby,3.74,49.13,2.63,4.31
+      2,15,ruby,14.26,49.13,2.63,4.31
+      """,
+  )
+}
+
+test "a model is listed at its own size" with scenarios {
+  check_list(
+    "--unit m --scale 25 --bar 0.06 --pane 0.3 --seed 17 1.2x3",
+    """
+      1,1,ruby,0.0,118.6,5.8,1.9
+      1,2,violet,0.0,113.9,25.4,23.7
+      1,3,sapphire,-9.8,112.5,7.8,13.5
+      1,4,sapphire,9.8,112.5,7.8,13.5
+      1,5,ruby,-16.5,101.4,12.5,32.3
+      1,6,ruby,16.5,101.4,12.5,32.3
+      1,7,sapphire,0.0,92.4,15.6,6.0
+      1,8,emerald,-8.0,84.7,13.6,13.6
+      1,9,emerald,8.0,84.7,13.6,13.6
+      1,10,sapphire,-16.0,71.4,12.2,71.4
+      1,11,sapphire,0.0,71.4,12.2,71.4
+      1,12,sapphire,16.0,71.4,12.2,71.4
+      """,
+  )
+}
+
+test "a cutter at the limit cuts panes that are at the limit" with scenarios {
+  // The two lights leave panes of 0.2, and so, nearly, does the narrower window.
+  width = each("0.6", "0.5999999997")
+  cutter = each("--cutter 0.2", "--cutter 0.2000000001", "--scale 3 --cutter 0.06666666667")
+  with_tool(() => {
+    run = run_command("--list --unit m --pane 0.2 --bar 0.1 {cutter} {width}x1.2")
+    expect run.stderr == "" and run.stdout.count("sapphire") == 2
+  })
+}
+
+test "the cutter is never scaled, and is a tenth of the pane as cut unless it's given"
+    with scenarios {
+  with_tool(() => {
+    command = "--list --unit cm --scale 20 --bar 7 --pane 20 240x520 240x520 240x520"
+    usual = run_command(command).stdout
+    expect run_command("{command} --cutter 0.1").stdout == usual
+    expect run_command("{command} --cutter 0.09").stdout.size > usual.size
+    expect run_command("{command} --cutter 0.11").stdout.size < usual.size
   })
 }

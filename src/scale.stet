@@ -1,10 +1,11 @@
 // The real size of a piece. "As cut" means after scaling, in millimetres or in inches.
 import cli
+import ./opening { Length, least_reaching }
 
-// What lengths as cut are given in.
-pub table Measure | symbol: Str {
-  millimetres     | "mm"
-  inches          | "in"
+// What lengths as cut are given in, and the decimal places that they're listed to.
+pub table Measure | symbol: Str | places: Int {
+  millimetres     | "mm"        | 1
+  inches          | "in"        | 2
 }
 
 // What the designer's lengths are in. `size` is one of it in its measure.
@@ -24,6 +25,18 @@ pub type Reduction = F64 where 1.0 <= it <= 1000.0, "has to be from 1 to 1000"
 pub data Scale { unit: Unit, reduction: Reduction = 1.0 }
 
 pub fn Scale.as_cut(self, length: F64) -> F64 { length * @unit.size / @reduction }
+
+// `cutter` is the least disc that a hole has to hold, in the designer's lengths before scaling.
+pub data Cutting { scale: Scale, cutter: F64 }
+
+// Returns none if the real cutter, which is never scaled, is wider than the smallest pane as cut.
+pub fn Scale.cutting(self, real_cutter: Length?, pane: Length) -> Cutting? {
+  cutter = if real_cutter is some(diameter) { diameter * @reduction } else { pane / 10.0 }
+  if pane < least_reaching(cutter) { return none }
+
+  // A cutter that's a hair wider than the pane counts as equal to it, so it still cuts every pane.
+  Cutting { scale: self, cutter: min(least_reaching(cutter), least_reaching(pane)) }
+}
 
 expect Scale { unit: :m, reduction: 25.0 }.as_cut(3.0) == 120.0
 expect Scale { unit: :ft }.as_cut(1.5) == 18.0
