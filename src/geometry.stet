@@ -98,6 +98,17 @@ pub fn Arch.left_arc(self, at: Point) -> Arc {
   Arc { circle, start: pi - @sweep(), sweep: @sweep() }
 }
 
+// The arcs that run `distance` outside the arch: on the right, around its tip and on the left.
+pub fn Arch.arcs_outside(self, at: Point, distance: F64) -> [Arc; 3] {
+  tip = Circle { centre: at + point(0.0, @rise()), radius: distance }
+  (right, left) = (@right_arc(at), @left_arc(at))
+  [
+    Arc { ..right, circle: right.circle.inset(-distance) },
+    Arc { circle: tip, start: @sweep(), sweep: pi - 2.0 * @sweep() },
+    Arc { ..left, circle: left.circle.inset(-distance) },
+  ]
+}
+
 // The arch that runs parallel to this one, `distance` inside it. It stands on the same sill.
 pub fn Arch.inset(self, distance: F64) -> Arch {
   Arch { ..self, half_width: @half_width - distance }

@@ -3,7 +3,7 @@ import ./division { Part, Spot }
 import ./geometry { Point, mirror }
 import ./glass { Glass, glass_of }
 import ./pane
-import ./patch { Patch, Placed }
+import ./patch { Patch, Placed, Side, mirror_image }
 import ./piece { Piece, Place, Window }
 import ./scrap
 import ./spandrel
@@ -19,6 +19,11 @@ pub data Hole {
 
 pub fn Hole.twin(self) -> Hole {
   Hole { ..self, place: @place.mirrored(), is_flipped: not @is_flipped }
+}
+
+// The hole's outline, before it's placed.
+pub fn Hole.sides(self) -> List<Side> {
+  if @is_flipped { mirror_image(@patch.sides) } else { @patch.sides }
 }
 
 // Converts a point from the patch's own coordinates.

@@ -1,8 +1,10 @@
-// The command: reads the openings, designs a window for each, and writes them as one SVG.
+// The command: reads the openings, designs a window for each, and writes their picture, their
+// cutting drawing or their list of gels.
 import cli
 import io
 import system
 import ./division { Sizes }
+import ./drawing
 import ./gels
 import ./geometry { Arch }
 import ./opening { Length }
@@ -22,6 +24,7 @@ data Options {
   seed: Int = 1,      // chooses the family of designs
   unit: Unit?,        // what the lengths are in, so that the SVG prints at its true size
   scale: Reduction?,  // makes the piece at 1:N, from 1, the default, to 1000
+  cut: Bool,          // writes a cutting drawing, in place of the picture
   list: Bool,         // lists each hole's glass and size as cut, in place of the picture
   cutter: Length?,    // the real cutter's diameter, or a tenth of the smallest pane as cut
   out: cli.File?,     // where to save the output, in place of printing it
@@ -39,27 +42,33 @@ Options is cli.Cli {
   cutter as "--cutter LENGTH"
 }
 
-type Output = picture(Scale?) | list(Cutting)
+type Output = picture(Scale?) | drawing(Cutting) | list(Cutting)
 
 // The ways in which options can be wrong together.
 table Refusal        | message: Str {
-  scale_without_unit | "--scale needs --unit"
+  cut_with_list      | "--cut and --list can't be used together"
+  cut_without_unit   | "--cut needs --unit"
   list_without_unit  | "--list needs --unit"
-  unused_cutter      | "--cutter needs --list"
+  scale_without_unit | "--scale needs --unit"
+  unused_cutter      | "--cutter needs --cut or --list"
   wide_cutter        | "--cutter is wider than the smallest pane as cut"
 }
 
 fn Options.output(self) -> Output {
-  if @cutter is not none and not @list { fail Refusal.unused_cutter }
+  is_picture = not @cut and not @list
+  if @cut and @list { fail Refusal.cut_with_list }
+  if is_picture and @cutter is not none { fail Refusal.unused_cutter }
   unit = @unit else {
+    if @cut { fail Refusal.cut_without_unit }
     if @list { fail Refusal.list_without_unit }
     if @scale is not none { fail Refusal.scale_without_unit }
     return :picture(none)
   }
 
   true_scale = Scale { unit, reduction: @scale else 1.0 }
-  if not @list { return :picture(true_scale) }
-  :list(true_scale.cutting(@cutter, @pane) else fail Refusal.wide_cutter)
+  if is_picture { return :picture(true_scale) }
+  cutting = true_scale.cutting(@cutter, @pane) else fail Refusal.wide_cutter
+  if @cut { :drawing(cutting) } else { :list(cutting) }
 }
 
 fn report_error(exit_code: u8, message: Str) -> u8 {
@@ -88,6 +97,7 @@ fn main() -> u8 {
   precision = Precision.to_show(min(options.bar, options.pane))
   (name, text) = match output {
     :picture(true_scale) => ("picture", svg.draw_row(windows, precision, true_scale))
+    :drawing(cutting) => ("drawing", drawing.draw_row(windows, precision, cutting))
     :list(cutting) => ("list", gels.list(windows, cutting))
   }
 

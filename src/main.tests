@@ -152,6 +152,11 @@ test "a refusal names its option, and nothing is saved" with scenarios {
     ("--unit mm --scale 0.99", "--scale"),
     ("--unit mm --scale 1001", "--scale"),
     ("--unit mm --scale nan", "--scale"),
+    ("--cut", "--cut"),
+    ("--cut", "--unit"),
+    ("--cut --list --unit mm", "--cut"),
+    ("--cut --list --unit mm", "--list"),
+    ("--cut --unit mm --scale 25 --cutter 16", "--cutter"),
     ("--list", "--list"),
     ("--list", "--unit"),
     ("--cutter 6", "--cutter"),
@@ -279,5 +284,28 @@ test "the cutter is never scaled, and is a tenth of the pane as cut unless it's 
     expect run_command("{command} --cutter 0.1").stdout == usual
     expect run_command("{command} --cutter 0.09").stdout.size > usual.size
     expect run_command("{command} --cutter 0.11").stdout.size < usual.size
+  })
+}
+
+test "a cutting drawing has each listed hole, then the edge, and then the numbers" with scenarios {
+  with_tool(() => {
+    command = "--unit mm --bar 40 --pane 380 --seed 5 900x2100"
+    expect run_command("--cut --cutter 6 {command} -o cut.svg") == CommandResult {}
+    saved = read_file("cut.svg") else ""
+    expect run_command("--cut --cutter 6 {command}").stdout == saved
+    expect saved.lines()[0] == run_command(command).stdout.lines()[0]
+
+    classes = saved.split_text("class='").list()[1..].map(rest => "{rest.cut('\'').0} ").join("")
+    expect classes == "window " + "hole ".repeat(11) + "edge numbers "
+    expect saved.count("<text") == 11 and saved.contains(">11</text>")
+  })
+}
+
+test "a window whose opening is too small for the cutter has only its edge" with scenarios {
+  with_tool(() => {
+    command = "--unit mm --bar 30 --pane 500 --cutter 451 450x1800:2"
+    drawn = run_command("--cut {command}").stdout
+    expect drawn.count("<path") == 1 and drawn.count("class='edge'") == 1
+    expect run_command("--list {command}").stdout == "window,hole,glass,x,top,width,height\n"
   })
 }

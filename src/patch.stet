@@ -68,10 +68,11 @@ fn Side.mirrored(self) -> Side {
   }
 }
 
+// The mirror image of some sides, which runs the other way so that the glass is still on its left.
+pub fn mirror_image(sides: [Side]) -> List<Side> { sides.reversed().map(side => side.mirrored()) }
+
 // Continues the right half of an outline, which ends on the axis, with its mirror image.
-pub fn with_left_half(right: [Side]) -> List<Side> {
-  right + right.reversed().map(side => side.mirrored())
-}
+pub fn with_left_half(right: [Side]) -> List<Side> { right + mirror_image(right) }
 
 pub data Disc { centre: Point, diameter: F64 }
 

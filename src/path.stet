@@ -1,8 +1,9 @@
-// Turns a piece into SVG path data, made only of straight lines and circular arcs.
+// Turns a piece or a cut outline into SVG path data, made only of straight lines and circular arcs.
 import math { pi }
 import ./foil { Foil, head_cusp, head_lobe_radius }
 import ./geometry { Arch, Point, direction, point }
-import ./piece { Piece }
+import ./patch { Side }
+import ./piece { Piece, Place }
 
 // Every arc turns counterclockwise, by less than half a turn. Near half a turn, rounding an arc's
 // ends would move its centre a long way.
@@ -93,6 +94,39 @@ pub fn path_data(piece: Piece, precision: Precision) -> Text {
   })
 
   commands.join(" ")
+}
+
+// The most radians that one arc of a cut outline turns, which is well under half a turn.
+const longest_turn = 2.0
+
+// A closed outline. Each side is drawn up to where the next begins, so that it ends where it began,
+// and one that's too short to show is left out.
+pub fn outline_data(sides: [Side], place: Place, precision: Precision) -> Text {
+  var last = precision.pair(place.locate(sides[0].at(0.0))), drawn = "M{last}"
+  for at, side in sides {
+    (command, turn) = match side {
+      :line(_, _) => ("L", 0.0)
+      :inside(arc) | :outside(arc) => {
+        size = precision.text(arc.circle.radius)
+        ("A{size} {size} 0 0 {if side is :inside(_) { 0 } else { 1 }} ", arc.sweep)
+      }
+    }
+
+    count = 1 + ((turn / longest_turn).to_int() else panic("an arc turns once at most"))
+    for step in 1..=count {
+      end = if step < count {
+        side.at(F64(step) / F64(count))
+      } else {
+        sides[(at + 1) % sides.size].at(0.0)
+      }
+
+      next = precision.pair(place.locate(end))
+      if next != last { drawn.add(" {command}{next}") }
+      last = next
+    }
+  }
+
+  drawn + " Z"
 }
 
 expect Precision.to_show(9.0).text(120.123456) == "120.1235"

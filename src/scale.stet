@@ -2,10 +2,11 @@
 import cli
 import ./opening { Length, least_reaching }
 
-// What lengths as cut are given in, and the decimal places that they're listed to.
-pub table Measure | symbol: Str | places: Int {
-  millimetres     | "mm"        | 1
-  inches          | "in"        | 2
+// What lengths as cut are given in, and the decimal places that they're listed to. A hairline
+// is 0.1 mm.
+pub table Measure | symbol: Str | places: Int | hairline: F64 {
+  millimetres     | "mm"        | 1           | 0.1
+  inches          | "in"        | 2           | 0.1 / 25.4
 }
 
 // What the designer's lengths are in. `size` is one of it in its measure.

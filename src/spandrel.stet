@@ -37,14 +37,7 @@ fn Bar.distance_outside(self, target: Point) -> F64 {
 // A light's legs are left out, since the bars beside them cover their edges.
 fn Bar.outer_edges(self, half_bar: F64) -> List<Side> {
   match self {
-    :arch(arch, at) => {
-      tip = Circle { centre: at + point(0.0, arch.rise()), radius: 0.0 }
-      over_tip = Arc { circle: tip, start: arch.sweep(), sweep: pi - 2.0 * arch.sweep() }
-      [arch.left_arc(at), over_tip, arch.right_arc(at)].map(arc => Side.outside(Arc {
-        ..arc,
-        circle: arc.circle.inset(-half_bar),
-      }))
-    }
+    :arch(arch, at) => arch.arcs_outside(at, half_bar).map(arc => Side.outside(arc))
     :circle(circle) => [:outside(Arc { circle: circle.inset(-half_bar), start: pi })]
   }
 }
