@@ -9,3 +9,5 @@ cmp printed.svg saved.svg
 
 # The most detail that's allowed, with bars too thin to stop it.
 "$PROGRAM" --pane 0.24 --bar 0.0001 240x240 | tail -n 1 | grep -qx '</svg>'
+"$PROGRAM" --pane 0.24 --bar 0.0001 240x240 --unit mm --cut | tail -n 1 | grep -qx '</svg>'
+test "$("$PROGRAM" --pane 0.24 --bar 0.0001 240x240 --unit mm --list | wc -l)" -gt 100000
