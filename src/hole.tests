@@ -55,3 +55,31 @@ test "a wider cutter leaves more of the scraps solid" {
   (cutter, count) = each((1.0, 11), (110.0, 3))
   expect both_halves(holes_of(window, cutter)).size == count
 }
+
+// By Green's theorem. Measuring from inside the hole keeps the digits of a sliver's area.
+fn area_of(hole: Hole) -> F64 {
+  inside = hole.patch.disc.centre
+  hole.patch.sides.sum(side => {
+    bulge = match side {
+      :line(_, _) => 0.0
+      :inside(arc) => arc.circle.radius.powi(2) * (arc.sweep - arc.sweep.sin())
+      :outside(arc) => -arc.circle.radius.powi(2) * (arc.sweep - arc.sweep.sin())
+    }
+
+    ((side.at(0.0) - inside).cross(side.at(1.0) - inside) + bulge) / 2.0
+  })
+}
+
+test "with bars too thin to measure, the holes add up to the whole opening" (
+  style: Style,
+  pointedness: Pointedness,
+  legs: u8,
+  pane: u8,
+) {
+  arch = Arch { half_width: 120.0, offset: 120.0 * pointedness, legs: F64(legs) }
+  window = tracery.design(arch, Sizes { bar: 1e-13, min_pane: 4.0 + F64(pane) / 4.0 }, style)
+  holes = both_halves(holes_of(window, 1e-9))
+  head = arch.radius().powi(2) * arch.sweep() - arch.offset * arch.rise()
+  expect holes.all(hole => area_of(hole) > 0.0)
+  expect holes.sum(hole => area_of(hole)).is_near(head + 240.0 * arch.legs, 0.01)
+}
