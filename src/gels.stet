@@ -33,8 +33,30 @@ fn gel_for(hole: Hole, sill: F64, scale: Scale) -> Gel {
   }
 }
 
+// A gel on the axis is its own twin.
+spec fn are_twins(a: Gel, b: Gel) -> Bool {
+  a.hole.glass == b.hole.glass
+    and a.x == -b.x
+    and a.top == b.top
+    and a.width == b.width
+    and a.height == b.height
+}
+
+spec fn is_symmetric(gels: [Gel]) -> Bool {
+  every gel in gels {
+    any other in gels { are_twins(gel, other) }
+  }
+}
+
 // Returns a gel for every hole in the window, in the order that they're numbered.
 pub fn for_window(window: Window, cutting: Cutting) -> List<Gel> {
+  claim is_symmetric(result)
+  claim every gel in result { gel.hole.patch.disc.diameter >= cutting.cutter }
+  claim every at in 1..result.size {
+    result[at - 1].top > result[at].top
+      or (result[at - 1].top == result[at].top and result[at - 1].x <= result[at].x)
+  }
+
   var gels = List<Gel>()
   for found in hole.holes_of(window, cutting.cutter) {
     gel = gel_for(found, -window.opening.legs, cutting.scale)

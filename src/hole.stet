@@ -37,8 +37,19 @@ pub fn Hole.reach(self, toward: Point) -> F64 {
   @patch.reach(if @is_flipped { mirror(local) } else { local })
 }
 
+spec fn all_hold(holes: [Hole], cutter: F64) -> Bool {
+  every hole in holes { hole.patch.disc.diameter >= cutter }
+}
+
 // The patches that hold a disc as wide as `cutter` become holes.
 fn cut(patches: [Placed], glass: Glass, cutter: F64) -> List<Hole> {
+  claim all_hold(result, cutter)
+  claim every placed in patches {
+    if placed.patch.disc.diameter >= cutter {
+      any hole in result { identical(hole.patch, placed.patch) }
+    }
+  }
+
   patches.filter(placed => placed.patch.disc.diameter >= cutter).map(placed => {
     Hole {
       patch: placed.patch,
@@ -50,10 +61,15 @@ fn cut(patches: [Placed], glass: Glass, cutter: F64) -> List<Hole> {
 }
 
 fn cut_pane(piece: Piece, cutter: F64) -> List<Hole> {
+  claim all_hold(result, cutter)
+  claim if piece.outline.pane_size(piece.bar) >= cutter { result.size > 0 }
+
   cut(pane.patches_in(piece.outline, piece.bar), glass_of(piece), cutter)
 }
 
 fn cut_scraps(rim: Piece, parts: [Part], cutter: F64) -> List<Hole> {
+  claim all_hold(result, cutter)
+
   scraps = match parts[0].outline {
     :foil(foil) => scrap.around_foil(foil, rim.bar)
     :cusped(arch) => scrap.around_head(arch, rim.bar)
@@ -90,9 +106,13 @@ fn put(holes: [Hole], spot: Spot) -> List<Hole> {
 
 // `pieces` are an opening and the tracery in it. The holes are in that opening's own coordinates.
 fn holes_in(pieces: [Piece], cutter: F64) -> List<Hole> {
+  claim all_hold(result, cutter)
+
   rim = pieces.get(1) else return cut_pane(pieces[0], cutter)
   var holes = List<Hole>(), parts = List<Part>(), start = 2
   for end in 3..=pieces.size {
+    invariant all_hold(holes, cutter)
+
     if end < pieces.size and pieces[end].level > rim.level { continue }
     if spot_in(rim, pieces[start]) is some(spot) {
       parts.push(Part { outline: pieces[start].outline, spot })
@@ -107,6 +127,8 @@ fn holes_in(pieces: [Piece], cutter: F64) -> List<Hole> {
 
 // Returns the holes that hold a disc as wide as `cutter`, which is in the window's own lengths.
 pub fn holes_of(window: Window, cutter: F64) -> List<Hole> {
+  claim all_hold(result, cutter)
+
   if window.pieces.size > 1 { return holes_in(window.pieces, cutter) }
 
   // Measuring in from the frame's centre line would lose digits, if the frame dwarfs its opening.

@@ -32,6 +32,11 @@ pub data Cutting { scale: Scale, cutter: F64 }
 
 // Returns none if the real cutter, which is never scaled, is wider than the smallest pane as cut.
 pub fn Scale.cutting(self, real_cutter: Length?, pane: Length) -> Cutting? {
+  // No cutter that's accepted is too wide for a pane that a design may have.
+  claim if result is some(cutting) { cutting.cutter <= least_reaching(pane) }
+  claim if real_cutter is some(diameter) and diameter * @reduction <= pane { result is not none }
+  claim if real_cutter is none { result is not none }
+
   cutter = if real_cutter is some(diameter) { diameter * @reduction } else { pane / 10.0 }
   if pane < least_reaching(cutter) { return none }
 
