@@ -321,7 +321,7 @@ def random_row(seed):
         legs = width * rng.choice([0, rng.uniform(0, 0.3), rng.uniform(0, 3)])
         openings.append((width, width / 2 * math.sqrt(1 + 2 * pointedness) + legs, pointedness))
 
-    # Half of the rows have bars that are far thicker than the pane, which part a foil's lobes.
+    # Half of the rows have bars that are thicker than the pane, which can part a foil's lobes.
     bar, pane = rng.choice([((0.8, 3), (0.5, 1.3)), ((0.7, 1.3), (1.3, 2.5))])
     bar, pane = size / 10 ** rng.uniform(*bar), size / 10 ** rng.uniform(*pane)
     cutter = rng.choice([None, pane, pane * rng.uniform(0.05, 1)])
@@ -333,6 +333,9 @@ if __name__ == "__main__":
     counts = [check_row([(240, 400, 1)], bar=1, pane=6, seed=1)]
     counts += [check_row([(600, 478, 0)] * 2, bar=8.8, pane=23, seed=81)]
     counts += [check_row([(20, 10, 0)] * 3 + [(300, 150, 0)], bar=0.5, pane=3, seed=574402)]
+
+    # These bars part the lobes of foils of four and of five, and leave some glass in their middles.
+    counts += [check_row([(width, 400, 1) for width in [180, 200, 220, 240]], bar=28, pane=0.5, seed=1)]
     counts += [check_row(*random_row(seed)) for seed in range(int(os.environ.get("ROWS", 60)))]
 
     # The cutters have to leave some holes solid, or their choice wasn't tried.
