@@ -199,13 +199,14 @@ def check_outline(outline, picture, slack):
 
 
 def check_no_glass_left(holes, picture, radius):
-    """Wherever a disc of this radius fits beside a bar, it's in a hole."""
+    """Wherever a disc of this radius fits, beside a bar or amid an outline's corners, it's in a hole."""
+    spots = [sum(segment.end for segment in pane.segments) / len(pane.segments) for pane in picture.glass.things]
+    for (segment, half), share, side in itertools.product(picture.strokes, [0.1, 0.3, 0.5, 0.7, 0.9], [1, -1]):
+        spots.append(segment.at(share, side * (half + 1.5 * radius)))
     cut = picture.index(holes)
-    for segment, half in picture.strokes:
-        for share, side in itertools.product([0.1, 0.3, 0.5, 0.7, 0.9], [1, -1]):
-            spot = segment.at(share, side * (half + 1.5 * radius))
-            if picture.room(spot, radius) > radius and picture.frame.holds(spot):
-                assert holding(cut, spot), "some glass isn't cut"
+    for spot in spots:
+        if picture.room(spot, radius) > radius and picture.frame.holds(spot):
+            assert holding(cut, spot), "some glass isn't cut"
 
 
 def read_drawing(text, picture_root):
