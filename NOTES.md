@@ -56,6 +56,8 @@
 - A hole is all the glass that's connected. So where thick bars meet between a foil's cusps, its lobes
   and its middle are separate holes, and a scrap that's pinched shut is two.
 - A hole that's within a billionth of the cutter counts as holding it.
+- Around a scrap, a bar that's thinner than 2e-11 of its opening's radius is cut that thick. Rounding
+  would otherwise hide where such bars join, and the stone would fall apart.
 - A figure that's halfway between two that can be printed is rounded away from zero.
 - The cutting drawing has the picture's size and coordinates, and one group of numbers for the whole
   row. Its line is 0.1 mm wide as cut, or a quarter of the thinnest bar if that's less.

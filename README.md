@@ -2,11 +2,14 @@
 
 Draws a row of related Gothic windows as an SVG. Each opening is subdivided into smaller arches
 (lights), tangent circles, roses and foils, with thinner bars at each level, until the bars leave no
-room for another useful pane. Every curve is a true circular arc.
+room for another useful pane. Every curve is a true circular arc. It can also write a cutting drawing at
+true size, or a list of the gels to put behind the holes.
 
     stet build -o tracery
     ./tracery --bar 6 --pane 14 200x480:1.5 260x560 340x640 260x560 200x480:1.5 -o row.svg
     ./tracery --bar 0.08 --pane 0.2 --seed 7 2.4x5.6 2.4x5.6 2.4x5.6 > nave.svg
+    ./tracery --cut --unit mm --cutter 6 --bar 40 --pane 380 900x2100 -o cut.svg
+    ./tracery --list --unit m --scale 25 --bar 0.06 --pane 0.3 1.2x3 -o gels.csv
 
 Give every length in one unit of your choice. The SVG's coordinates are in that unit, and Chromium draws
 a picture wrongly if it's more than about 33 million of them across or high.
@@ -17,13 +20,33 @@ a picture wrongly if it's more than about 33 million of them across or high.
 | `--bar` | The thickness of the main bars. Each further level is 0.6 times as thick |
 | `--pane` | The smallest useful pane: the diameter of a disc that every light, circle and lobe of a foil has to hold. It has to be at least a thousandth of each width |
 | `--seed` | Chooses another family of designs |
+| `--unit` | What the lengths are in: `mm`, `cm`, `m`, `in` or `ft`. The SVG then states its size as cut, so it prints true |
+| `--scale N` | Makes the piece at 1:N, from 1 (the default) to 1000. It needs `--unit` |
+| `--cut` | Writes the cutting drawing in place of the picture. It needs `--unit` |
+| `--list` | Writes the list of gels in place of the picture. It needs `--unit`, and can't go with `--cut` |
+| `--cutter` | The real cutter's diameter, for `--cut` or `--list`. It's in your unit, and is never scaled. It can be as wide as `--pane` as cut, and is a tenth of that if it's left out |
 | `-o` | The file to save, in place of printing |
 
-It exits with 2 for a bad argument, and with 1 if the picture can't be written. The whole picture is
-built in memory, which takes twice its size: up to 1.4 GB for each window at the smallest `--pane`.
+It exits with 2 for a bad argument, and with 1 if the output can't be written. The whole SVG is
+built in memory, which takes twice its size: up to 1.4 GB for each window at the smallest `--pane`. A
+cutting drawing takes a little more than its picture, and a few times as much with a very fine cutter.
+
+## Cutting
+"As cut" means after scaling, in millimetres for a metric unit and otherwise in inches. A hole is a
+connected patch where the picture shows glass, scraps included. One that can't hold a disc as wide as the
+cutter stays solid, and is neither drawn nor listed. The others keep their whole shape, sharp corners too.
+
+In the cutting drawing, each window is a group of class `window`, in the same place as in the picture. It
+has a path of class `hole` for each hole, and then one of class `edge` around the frame and the sill. The
+holes' numbers are in blue, in a group of class `numbers`, which you can hide before you cut.
+
+The list has the line `window,hole,glass,x,top,width,height`, and then one for each hole. The figures are
+those of the smallest upright rectangle around the hole, as cut: how far its middle is right of the
+window's axis, how far its top is above the opening's bottom, and its size. They have one decimal in
+millimetres and two in inches. A window's holes are numbered by highest `top`, and then by lowest `x`.
 
 ## How sure it is
-**Proved,** of the design. No proof reaches the SVG that it's turned into.
+**Proved,** of the design and its holes. No proof reaches the SVG or the text that they're turned into.
 - Every opening has a twin at its mirrored position, turned the mirrored way, with the same outline
   and so the same number of lobes. That holds across a window, and across each nested arch before it's
   moved into place. That an outline is itself drawn symmetric is only tested.
@@ -34,6 +57,15 @@ built in memory, which takes twice its size: up to 1.4 GB for each window at the
 - The step that subdivides one opening never leaves it whole while a trefoil would fit, or a three-lobed
   head with a bar's width between its cusps, as the program measures their panes. That it's applied to
   every opening, and adds all the lights and circles that fit, is only tested.
+- Every hole that's drawn or listed holds the cutter, less a billionth, as the program measures its disc.
+  The step that chooses among an opening's patches of glass drops none that does. Finding the patches and
+  measuring their discs are only tested.
+- A cutter that's no wider than the pane as cut is accepted, and none that's accepted is too wide for a
+  main pane. The step that cuts one main pane gives a hole whenever the cutter fits that pane. That it's
+  applied to every pane, and to each lobe of a foil that its bars have parted, is only tested.
+- Every hole of a window has a twin with the same glass and figures but for the sign of `x`, which may be
+  itself if `x` is 0. The holes are in order of `top` and then `x`. That the figures are right, and that
+  a twin is drawn as the mirror image, are only tested.
 
 **Checked on every call:** each circle of a finished window, including a rose's hub and petals, lies in
 its opening and outside the lights and circles beside it, crosses none of them, and touches them at
@@ -54,6 +86,15 @@ pass it.
   - the windows stand apart, in order, on one sill line, and the picture holds them all
   - the stone shows in front of the glass, and the glass in front of the wall
   - the windows of a row share the foils of their third level, for four seeds
+- test/cutting.py compares the cutting drawing and the list with the picture for 64 rows, most of them
+  random, with geometry of its own. It checks that:
+  - each outline is closed, doesn't cross itself, and follows the edge of the picture's stone at every
+    point that it samples, to a thousandth of the bar or the pane. No two holes share a patch of glass
+  - with a very fine cutter, the glass that it samples along each bar is all in holes
+  - a wider cutter leaves just the holes that hold it, to within about a hundredth, with the same bounds
+  - each line of the list has its hole's glass and figures, and each number fits in its hole
+  - the stated size is right, and the windows are where the picture has them
+- With bars too thin to measure, the holes' areas add up to the opening's.
 - Equal openings either all get lights or none do. Those with lights get different windows, and the
   same command draws the same row.
 - A change of unit changes neither what's accepted nor how many pieces are drawn, even at a limit.
@@ -61,5 +102,8 @@ pass it.
 ## The code
 In src/, `tangent` solves for one circle, `gap` fills a gap with them, `division` subdivides one
 opening, and `tracery` nests and mirrors the divisions. `inspection` checks the finished circles.
-`style` varies the windows of a row, and `path`, `glass` and `svg` draw them. NOTES.md has the rules,
-and the readings of the spec.
+`style` varies the windows of a row, `sheet` lays them out, and `path`, `glass` and `svg` draw them.
+
+For cutting, `pane`, `scrap` and `spandrel` work out each `patch` of glass: inside an opening, behind a
+cusp, and between lights and circles. `hole` gathers those that the cutter fits, `gels` measures and lists
+them at a `scale`, and `drawing` draws them. NOTES.md has the rules, and the readings of the spec.
