@@ -29,7 +29,7 @@ a picture wrongly if it's more than about 33 million of them across or high.
 
 It exits with 2 for a bad argument, and with 1 if the output can't be written. The whole SVG is
 built in memory, which takes twice its size: up to 1.4 GB for each window at the smallest `--pane`. A
-cutting drawing takes a little more than its picture, and a few times as much with a very fine cutter.
+cutting drawing takes up to 1.8 GB.
 
 ## Cutting
 "As cut" means after scaling, in millimetres for a metric unit and otherwise in inches. A hole is a
