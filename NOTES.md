@@ -1,10 +1,12 @@
 # Notes
 
 ## Open questions about the spec
-- **Is an undivided opening cut when the cutter doesn't fit in it?** That takes an opening that's
-  smaller than `--pane`. Here it isn't a main pane, so it stays solid like any other small hole, and
-  the window has only its edge.
-- **Does a scale have to be whole?** Here it doesn't, so 1:12.5 is accepted.
+- **May two levels both have bars of `--min-bar`?** The ticket makes every thinner bar that thick, but
+  rule 4 says that the bars are thinner at each level, and the ticket doesn't lift it. Here rule 4 wins:
+  the first level whose bars are `--min-bar` thick is the last, even if more panes would fit. So
+  `--bar 50 --min-bar 20 --pane 150 --seed 3 2400x4600` has bars of 50, 30 and 20, and no fourth level.
+  A `--min-bar` that's equal to `--bar` gives only the main bars. If equal bars will do, the finer
+  tracery can come back.
 
 ## Rules that must always hold
 1. Every circle touches the arcs that support it, and crosses no arc.
@@ -23,6 +25,8 @@
 10. Every main pane is cut, and mirrored holes are cut or left together, with the same glass and
     figures but for the sign of `x`.
 11. `--unit`, `--scale`, `--cutter`, `--cut` and `--list` never change a design.
+12. No bar is thinner than `--min-bar`, in the picture or in the cutting drawing.
+13. Without `--min-bar`, or where no bar would be thinner than it, the output is exactly the same.
 
 ## Other rules
 - A main pane is an arched light, a circle or a lobe of a foil. Its size is the diameter of the largest
@@ -37,6 +41,11 @@
 - A circle touches three supports, unless the only room is on an arch's axis, where it may be wedged
   between what's above it and what's below.
 - Foils and three-lobed heads are never subdivided, and the scraps behind their cusps stay blank.
+- `--min-bar` thickens only the bars that would be thinner, and panes are measured clear of them as
+  thickened. Bars that are `--min-bar` thick leave no room for another level, so a circle that's
+  subdivided with them gets a foil, and never a rose.
+- A bar that's within a billionth of `--min-bar` counts as that thick, and stays as it is. So
+  `--min-bar` is only refused as too thick if it's over `--bar` by more than that.
 - The frame stands outside the opening, and is the main bars' thickness divided by 0.6.
 - Each level adds its own bar around the opening that it subdivides, so a main mullion is a bundle
   that's thicker than `--bar`.
@@ -46,7 +55,9 @@
 - A circle becomes a rose if each petal can hold a foil. Otherwise it gets a foil, with fewer lobes
   if it needs them, or stays plain. The foils around a rose's hub each point a lobe away from it.
 - An opening with no room for lights and a circle is still drawn, even if it's smaller than `--pane`.
-  Equal openings of that kind look identical.
+  Equal openings of that kind look identical. If the cutter doesn't fit in an undivided one, it stays
+  solid, and the window has only its edge.
+- A scale needn't be whole, so 1:12.5 is accepted.
 - An opening that's lower than its own arch is refused, and so is a length outside 0.000001 to
   1000000000.
 - A length that's within a billionth of the smallest pane, or of its arch's height, counts as reaching
