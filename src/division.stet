@@ -4,22 +4,29 @@ import math { pi }
 import ./foil { Foil, head_cusp }
 import ./gap
 import ./geometry { Arc, Arch, Circle, direction, point }
+import ./opening { least_reaching }
 import ./piece { Outline, Place, origin }
 import ./search
 import ./style { Motif, Petals }
 import ./tangent { Edge }
 
-// Each level's bars are this share of the thickness of those a level up.
+// Each level's bars are this share of the thickness of those a level up, unless that's too thin.
 pub const taper = 0.6
 
 // Near zero or infinity, rounding would keep a bar from getting thinner. No design comes close:
 // the thinnest main bar would take about 200 levels to leave this range.
 pub type Thickness = F64 where 1e-50 <= it <= 1e50
 
-// The thickness of one level's bars, and the smallest useful pane.
-pub data Sizes { bar: Thickness, min_pane: F64 }
+// The thickness of one level's bars, the smallest useful pane, and the thinnest bar of any level.
+pub data Sizes { bar: Thickness, min_pane: F64, min_bar: F64 = 0.0 }
 
-pub fn Sizes.finer(self) -> Sizes { Sizes { ..self, bar: @bar * taper } }
+// The sizes of the next level. Its bars have to be thinner, so there's none after `min_bar`.
+pub fn Sizes.finer(self) -> Sizes? {
+  tapered = @bar * taper
+  if tapered >= least_reaching(@min_bar) { return Sizes { ..self, bar: tapered } }
+  if @min_bar >= least_reaching(@bar) { return none }
+  Sizes { ..self, bar: @min_bar }
+}
 
 pub fn Sizes.allows(self, outline: Outline) -> Bool { outline.pane_size(@bar) >= @min_pane }
 
@@ -127,7 +134,8 @@ fn rose(radius: F64, count: Petals, sizes: Sizes) -> List<Part>? {
   half_turn = pi / F64(count)
   petal_radius = radius * half_turn.sin() / (1.0 + half_turn.sin())
   trefoil = Foil { radius: petal_radius - sizes.bar / 2.0, lobes: 3 }
-  if not sizes.finer().allows(:foil(trefoil)) { return none }
+  finer = try sizes.finer()
+  if not finer.allows(:foil(trefoil)) { return none }
 
   // These run clockwise from the top to the bottom, both of which are exactly on the axis.
   petals = List.filled_by(count / 2 + 1, i => {

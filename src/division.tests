@@ -73,6 +73,18 @@ test "a circle becomes a rose if its petals have room for foils" {
   expect rose_radii(8, 27.0) == []
 }
 
+test "a circle only becomes a rose if its petals' foils have room for their thickened bars" {
+  // With bars of 1.2, the trefoils in six petals have panes of 26.56.
+  (min_bar, min_pane, is_rose) =
+    each((1.2, 26.5, true), (1.3, 26.5, false), (1.9, 20.0, true), (2.0, 20.0, false))
+  parts = divide(:circle(90.0), Motif {}, Sizes { bar: 2.0, min_pane, min_bar }) else []
+  expect if is_rose {
+    parts.size > 1
+  } else {
+    parts == alone(:foil(Foil { radius: 90.0, lobes: 4 }))
+  }
+}
+
 test "the gaps of a rose are filled alike all the way around" (petals: Petals) {
   radii = rose_radii(petals, 1.0)
   expect radii.size > 5 * petals

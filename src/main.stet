@@ -21,6 +21,7 @@ data Options {
   openings: Openings,
   pane: Length,       // the smallest useful pane
   bar: Length,        // the thickness of the main bars
+  min_bar: Length?,   // thickens thinner bars to this, and makes their level the last
   seed: Int = 1,      // chooses the family of designs
   unit: Unit?,        // what the lengths are in, so that the SVG prints at its true size
   scale: Reduction?,  // makes the piece at 1:N, from 1, the default, to 1000
@@ -35,6 +36,7 @@ type Openings = List<Text> where it.size > 0
 Options is cli.Cli {
   openings as "OPENING",
   bar as "--bar LENGTH",
+  min_bar as "--min-bar LENGTH",
   pane as "--pane LENGTH",
   out as "-o --out FILE",
   unit as "--unit",
@@ -52,6 +54,13 @@ table Refusal        | message: Str {
   scale_without_unit | "--scale needs --unit"
   unused_cutter      | "--cutter needs --cut or --list"
   wide_cutter        | "--cutter is wider than the smallest pane as cut"
+  thick_min_bar      | "--min-bar is thicker than --bar"
+}
+
+fn Options.sizes(self) -> Sizes {
+  min_bar = @min_bar else 0.0
+  if @bar < opening.least_reaching(min_bar) { fail Refusal.thick_min_bar }
+  Sizes { bar: @bar, min_pane: opening.least_reaching(@pane), min_bar }
 }
 
 fn Options.output(self) -> Output {
@@ -84,7 +93,7 @@ fn read_arch(text: Str, min_pane: Length) -> Arch {
 fn main() -> u8 {
   options = cli.read<Options>("tracery") catch e { return cli.report(e) }
   output = options.output() catch refusal { return report_error(2, refusal.message) }
-  sizes = Sizes { bar: options.bar, min_pane: opening.least_reaching(options.pane) }
+  sizes = options.sizes() catch refusal { return report_error(2, refusal.message) }
   var windows = List<Window>()
   for index, text in options.openings {
     arch = read_arch(text, options.pane) catch problem {

@@ -165,6 +165,14 @@ test "a refusal names its option, and nothing is saved" with scenarios {
     ("--list --unit mm --cutter 2e9", "--cutter"),
     ("--list --unit mm --cutter 380.00001", "--cutter"),
     ("--list --unit mm --scale 25 --cutter 16", "--cutter"),
+    ("--min-bar 41", "--min-bar"),
+    ("--min-bar 40.0000001", "--min-bar"),
+    ("--min-bar 41 --cut --unit mm --scale 25", "--min-bar"),
+    ("--min-bar 0", "--min-bar"),
+    ("--min-bar -1", "--min-bar"),
+    ("--min-bar 0.0000009", "--min-bar"),
+    ("--min-bar 2e9", "--min-bar"),
+    ("--min-bar nan", "--min-bar"),
   )
 
   with_tool(() => {
@@ -307,5 +315,131 @@ test "a window whose opening is too small for the cutter has only its edge" with
     drawn = run_command("--cut {command}").stdout
     expect drawn.count("<path") == 1 and drawn.count("class='edge'") == 1
     expect run_command("--list {command}").stdout == "window,hole,glass,x,top,width,height\n"
+  })
+}
+
+test "thickened bars leave smaller holes" with scenarios {
+  check_list(
+    "--unit mm --cutter 40 --bar 40 --min-bar 30 --pane 230 --seed 5 900x2100",
+    """
+      1,1,ruby,0.0,2076.8,229.1,81.2
+      1,2,gold,0.0,1959.4,608.6,608.6
+      1,3,sapphire,-198.3,1936.9,167.0,167.0
+      1,4,sapphire,198.3,1936.9,167.0,167.0
+      1,5,ruby,-341.9,1666.6,176.2,455.6
+      1,6,ruby,341.9,1666.6,176.2,455.6
+      1,7,sapphire,-198.3,1540.3,167.0,167.0
+      1,8,sapphire,198.3,1540.3,167.0,167.0
+      1,9,sapphire,-225.0,1353.7,380.0,1353.7
+      1,10,sapphire,225.0,1353.7,380.0,1353.7
+      1,11,ruby,0.0,1304.8,160.2,144.9
+      """,
+  )
+}
+
+test "a least bar that's as thick as the finest changes no hole" with scenarios {
+  check_list(
+    "--unit mm --cutter 40 --bar 40 --min-bar 24 --pane 230 --seed 5 900x2100",
+    """
+      1,1,ruby,0.0,2076.8,229.1,81.2
+      1,2,gold,0.0,1962.4,614.6,614.6
+      1,3,sapphire,-196.5,1944.4,185.7,185.7
+      1,4,sapphire,196.5,1944.4,185.7,185.7
+      1,5,ruby,-341.9,1666.6,176.2,455.6
+      1,6,ruby,341.9,1666.6,176.2,455.6
+      1,7,sapphire,-196.5,1551.5,185.7,185.7
+      1,8,sapphire,196.5,1551.5,185.7,185.7
+      1,9,sapphire,-225.0,1357.2,386.0,1357.2
+      1,10,sapphire,225.0,1357.2,386.0,1357.2
+      1,11,ruby,0.0,1304.8,160.2,144.9
+      """,
+  )
+}
+
+test "a circle loses its trefoil if the thickened bar leaves too small a pane" with scenarios {
+  check_list(
+    "--unit mm --cutter 40 --bar 40 --min-bar 30 --pane 280 --seed 5 900x2100",
+    """
+      1,1,ruby,0.0,2076.8,229.1,81.2
+      1,2,emerald,0.0,1974.4,638.6,638.6
+      1,3,ruby,-341.9,1666.6,176.2,455.6
+      1,4,ruby,341.9,1666.6,176.2,455.6
+      1,5,sapphire,-225.0,1353.7,380.0,1353.7
+      1,6,sapphire,225.0,1353.7,380.0,1353.7
+      1,7,ruby,0.0,1304.8,160.2,144.9
+      """,
+  )
+}
+
+test "the least bar is in the designer's unit, before scaling" with scenarios {
+  check_list(
+    "--unit m --scale 25 --cutter 0.004 --bar 0.05 --min-bar 0.025 --pane 0.15 --seed 3 1.2x3:1.5",
+    """
+      1,1,ruby,0.0,118.7,16.8,7.9
+      1,2,gold,0.0,110.2,32.4,32.4
+      1,3,sapphire,-10.3,109.3,10.0,10.0
+      1,4,sapphire,10.3,109.3,10.0,10.0
+      1,5,sapphire,-10.3,88.7,10.0,10.0
+      1,6,sapphire,10.3,88.7,10.0,10.0
+      1,7,emerald,-18.6,85.2,7.1,7.1
+      1,8,emerald,18.6,85.2,7.1,7.1
+      1,9,gold,-12.0,77.2,12.2,12.2
+      1,10,gold,12.0,77.2,12.2,12.2
+      1,11,ruby,0.0,75.8,9.1,8.4
+      1,12,sapphire,-17.5,65.4,8.8,65.4
+      1,13,sapphire,-6.5,65.4,8.8,65.4
+      1,14,sapphire,6.5,65.4,8.8,65.4
+      1,15,sapphire,17.5,65.4,8.8,65.4
+      """,
+  )
+}
+
+// The thickness of each level's bars in a picture of one window, from the frame down.
+fn bars_in(picture: Str) -> Text {
+  layers = picture.lines().filter(line => line.contains("class='bars'"))
+  layers.reversed().map(layer => layer.trim_suffix("'>").cut_last('\'').1 else "").join(" ")
+}
+
+const nave = "--bar 50 --pane 150 --seed 3 2400x4600"
+
+test "only the bars that would be thinner than the least are thickened" with scenarios {
+  with_tool(() => {
+    expect bars_in(run_command(nave).stdout) == "83.333 50 30 18 10.8"
+    expect run_command("--unit mm --min-bar 15 {nave} -o nave.svg") == CommandResult {}
+    expect bars_in(read_file("nave.svg") else "") == "83.333 50 30 18 15"
+  })
+}
+
+test "the first level at the least bar is the last, so each is still thinner" with scenarios {
+  (min_bar, bars) = each(
+    ("17.99999999", "83.333 50 30 18"),
+    ("18", "83.333 50 30 18"),
+    ("18.00000001", "83.333 50 30 18"),
+    ("20", "83.333 50 30 20"),
+    ("49", "83.333 50 49"),
+    ("50", "83.333 50"),
+    ("50.00000004", "83.333 50"),
+  )
+
+  with_tool(() => {
+    expect bars_in(run_command("--min-bar {min_bar} {nave}").stdout) == bars
+  })
+}
+
+test "a least bar that no bar is thinner than changes nothing" with scenarios {
+  output = each("", "--cut --unit mm", "--list --unit m")
+  (command, min_bar) = each(
+    (nave, "0.000001"),
+    (nave, "10"),
+    (nave, "10.8"),
+    (nave, "10.80000001"),
+    ("--bar 4.321 --pane 15 --seed 3 240x460", "0.933336"),
+    ("--bar 1.015625 --pane 500 450x1800:2", "1.015625"),
+  )
+
+  with_tool(() => {
+    before = run_command("{output} {command}")
+    expect before.exit_code == 0
+    expect run_command("{output} {command} --min-bar {min_bar}") == before
   })
 }

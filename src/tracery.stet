@@ -107,8 +107,8 @@ fn subdivide(opening: Outline, level: Size, sizes: Sizes, style: Style) -> List<
     invariant tapers_from(pieces, level, sizes.bar)
 
     var contents: List<Piece> = [Piece { outline: part.outline, level, bar: sizes.bar }]
-    if opening_inside(part.outline, sizes.bar) is some(inner) {
-      contents += subdivide(inner, level + 1, sizes.finer(), style)
+    if opening_inside(part.outline, sizes.bar) is some(inner) and sizes.finer() is some(finer) {
+      contents += subdivide(inner, level + 1, finer, style)
     }
 
     pieces += put(contents, part.spot)

@@ -6,6 +6,7 @@ set -eu
 "$PROGRAM" --pane 9 --bar 6 240x520 180x400:2 -o saved.svg
 cmp printed.svg saved.svg
 "$PROGRAM" --help | grep -q POINTEDNESS
+"$PROGRAM" --help | grep -q -e '--min-bar LENGTH .*thick'
 
 # The most detail that's allowed, with bars too thin to stop it.
 "$PROGRAM" --pane 0.24 --bar 0.0001 240x240 | tail -n 1 | grep -qx '</svg>'
