@@ -46,6 +46,8 @@
   subdivided with them gets a foil, and never a rose.
 - A bar that's within a billionth of `--min-bar` counts as that thick, and stays as it is. So
   `--min-bar` is only refused as too thick if it's over `--bar` by more than that.
+- The picture gives a bar's thickness to five digits. A thickened bar gets twelve, and so does the level
+  above if it's nearly as thin, so that rounding keeps them apart and doesn't undo the thickening.
 - The frame stands outside the opening, and is the main bars' thickness divided by 0.6.
 - Each level adds its own bar around the opening that it subdivides, so a main mullion is a bundle
   that's thicker than `--bar`.

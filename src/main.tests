@@ -426,6 +426,18 @@ test "the first level at the least bar is the last, so each is still thinner" wi
   })
 }
 
+test "rounding neither thins a thickened bar nor makes it equal to the next" with scenarios {
+  (options, bars) = each(
+    ("--bar 50 --min-bar 15.00004", "83.333 50 30 18 15.00004"),
+    ("--bar 50 --min-bar 17.9999", "83.333 50 30 18 17.9999"),
+    ("--bar 50.0004 --min-bar 50.0002", "83.334 50.0004 50.0002"),
+  )
+
+  with_tool(() => {
+    expect bars_in(run_command("{options} --pane 150 --seed 3 2400x4600").stdout) == bars
+  })
+}
+
 test "a least bar that no bar is thinner than changes nothing" with scenarios {
   output = each("", "--cut --unit mm", "--list --unit m")
   (command, min_bar) = each(

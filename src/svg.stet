@@ -1,6 +1,8 @@
 // Draws the picture of a row of windows.
 import markup
+import ./division { taper }
 import ./glass
+import ./opening { least_reaching }
 import ./path { Precision, path_data }
 import ./piece { Piece, Window }
 import ./scale { Scale }
@@ -15,6 +17,13 @@ const face_share = 0.72
 
 fn thickness_text(thickness: F64) -> Text { Precision.to_show(thickness).text(thickness) }
 
+// Five digits could round a thickened bar down, or hide that it's thinner than the level above. So
+// it gets twelve, and so does a bar that's nearly as thin.
+fn bar_text(bar: F64, thickened: F64?) -> Text {
+  needs_digits = thickened is some(least) and bar < 1.0002 * least
+  if needs_digits { Precision.to_show(bar * 1e-7).text(bar) } else { thickness_text(bar) }
+}
+
 fn draw_glass(window: Window, precision: Precision) -> Html {
   panes: List<Html> = window.pieces.map(piece => {
     "<path fill='{glass.fill(piece)}' d='{path_data(piece, precision)}'/>\n"
@@ -24,11 +33,11 @@ fn draw_glass(window: Window, precision: Precision) -> Html {
 }
 
 // All the edges of a level are drawn before its faces, so that bars merge where they meet.
-fn draw_bars(pieces: [Piece], precision: Precision) -> Html {
+fn draw_bars(pieces: [Piece], thickened: F64?, precision: Precision) -> Html {
   bar = pieces[0].bar
   paths: List<Html> = pieces.map(piece => "<path d='{path_data(piece, precision)}'/>\n")
   """
-    <g class='bars' stroke='{shadow_color}' stroke-width='{thickness_text(bar)}'>
+    <g class='bars' stroke='{shadow_color}' stroke-width='{bar_text(bar, thickened)}'>
     {paths}</g>
     <g class='faces' stroke='{stone_color}' stroke-width='{thickness_text(bar * face_share)}'>
     {paths}</g>
@@ -39,9 +48,12 @@ fn draw_bars(pieces: [Piece], precision: Precision) -> Html {
 // Thicker bars stand in front of thinner ones.
 fn draw_stone(window: Window, precision: Precision) -> Html {
   by_level = window.pieces.sorted_by(piece => -piece.level)
+  finest = by_level[0]
+  tapered = window.frame().bar * taper.powi(finest.level)
+  thickened = if tapered < least_reaching(finest.bar) { finest.bar } else { none }
   var levels = List<Html>()
   for pieces in by_level.chunks_by(piece => piece.level) {
-    levels.push(draw_bars(pieces, precision))
+    levels.push(draw_bars(pieces, thickened, precision))
   }
 
   "<g fill='none' stroke-linejoin='round'>\n{levels}</g>\n"
