@@ -240,6 +240,16 @@ def check_holes(holes, labels, picture, slack):
         assert picture.frame.holds(middle) and holding(cut, middle) == [hole], "holes overlap"
 
 
+def check_thickness(holes, picture, min_bar, slack):
+    """Behind each point of a hole's outline, the stone holds a disc that's as wide as the least bar."""
+    cut = picture.index(holes)
+    for hole in holes:
+        for segment, share in itertools.product(hole.segments, [0.1, 0.5, 0.9]):
+            centre = segment.at(share, -min_bar / 2)
+            for other in cut.near(box_at(centre, min_bar / 2)):
+                assert other.room(centre) < slack - min_bar / 2, "a bar is cut too thin"
+
+
 def check_edge(edge, picture, slack):
     check_outline(edge, picture, slack)
     top = picture.frame.box[3] + max(half for _, half in picture.strokes)
@@ -272,10 +282,11 @@ def check_lines(lines, holes, labels, picture, to_cut, places, slack):
     assert sides[0] == sides[1], "mirrored holes differ"
 
 
-def check_row(openings, bar, pane, seed, unit="mm", scale=1, cutter=None):
+def check_row(openings, bar, pane, seed, unit="mm", scale=1, cutter=None, min_bar=None):
     """`cutter` is before scaling. Returns how many holes there are in all, and how many are cut."""
     command = [os.environ["PROGRAM"], f"--bar={bar}", f"--pane={pane}", f"--seed={seed}", f"--unit={unit}"]
     command += [f"--scale={scale}"] + [f"{width}x{height}:{pointedness}" for width, height, pointedness in openings]
+    command += [f"--min-bar={min_bar}"] if min_bar else []
     given = [f"--cutter={cutter / scale}"] if cutter else []
     slack = 0.001 * min(bar, pane)
     to_cut, symbol = UNITS[unit][0] / scale, UNITS[unit][1]
@@ -302,6 +313,8 @@ def check_row(openings, bar, pane, seed, unit="mm", scale=1, cutter=None):
             (all_holes, _, all_labels), (holes, edge, labels) = finest[at], chosen[at]
             check_holes(all_holes, all_labels, picture, slack)
             check_no_glass_left(all_holes, picture, 4 * slack)
+            if min_bar:
+                check_thickness(all_holes, picture, min_bar, slack)
             check_edge(edge, picture, slack)
             check_choice(holes, all_holes, picture, cutter or pane / 10, slack)
             own = [line for line in lines if line[0] == str(at + 1)]
@@ -329,6 +342,12 @@ def random_row(seed):
     return openings, bar, pane, seed, rng.choice(list(UNITS)), rng.choice([1, 12.5, 25]), cutter
 
 
+def thickened_row(seed):
+    """A random row whose least bar is as thick as its main bars, or thickens a level below them."""
+    row, rng = random_row(seed), random.Random(-seed)
+    return *row, row[1] * rng.choice([1, rng.uniform(0.6, 1), rng.uniform(0.36, 0.6), rng.uniform(0.22, 0.36)])
+
+
 if __name__ == "__main__":
     # Roses within roses, a circle on a light's tip, and one that's wedged on the axis.
     counts = [check_row([(240, 400, 1)], bar=1, pane=6, seed=1)]
@@ -338,6 +357,8 @@ if __name__ == "__main__":
     # These bars part the lobes of foils of four and of five, and leave some glass in their middles.
     counts += [check_row([(width, 400, 1) for width in [180, 200, 220, 240]], bar=28, pane=0.5, seed=1)]
     counts += [check_row(*random_row(seed)) for seed in range(int(os.environ.get("ROWS", 60)))]
+    counts += [check_row([(2400, 4600, 1)], bar=50, pane=150, seed=3, min_bar=15)]
+    counts += [check_row(*thickened_row(1000 + seed)) for seed in range(int(os.environ.get("ROWS", 24)))]
 
     # The cutters have to leave some holes solid, or their choice wasn't tried.
     found, cut = map(sum, zip(*counts))

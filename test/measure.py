@@ -222,14 +222,19 @@ def check_no_blank_left(rim, pane, slack):
         assert find_blank(rim, radius, corner, 2 * rim.radius) is None, "there's room in a rose"
 
 
-def has_room_for_trefoil(radius, bar, pane):
+def next_bar(bar, min_bar):
+    """The thickness of the next level's bars, or None if they couldn't be thinner than these."""
+    return max(0.6 * bar, min_bar) if bar > min_bar else None
+
+
+def has_room_for_trefoil(radius, bar, finer, pane):
     """Whether three equal panes fit in a circle, with the next level's bars around them."""
-    return 2 * (2 * math.sqrt(3) - 3) * (radius - bar / 2) - 0.6 * bar >= pane
+    return finer and 2 * (2 * math.sqrt(3) - 3) * (radius - bar / 2) - finer >= pane
 
 
-def has_room_for_head(light, pane, slack):
+def has_room_for_head(light, bar, pane, slack):
     """Whether a pane would fit under cusps that reach in from the light's arcs by 0.3 half-widths."""
-    arc, axis, bar = light.arcs[0], light.middle.real, 0.6 * light.bar
+    arc, axis = light.arcs[0], light.middle.real
     foot = arc.start - light.bar / 2
     half_width, radius = foot.real - axis, arc.radius - light.bar / 2
     if half_width < (pane + bar) / 2 + slack:
@@ -244,20 +249,22 @@ def has_room_for_head(light, pane, slack):
     return cusp.real - axis > bar + slack and room > (pane + bar) / 2 + slack
 
 
-def check_no_room_left(shape, pane, slack):
-    rim = shape.rim
-    if rim and len(rim.parts) > 1:
+def check_no_room_left(shape, min_bar, pane, slack):
+    rim, finer = shape.rim, next_bar(shape.bar, min_bar)
+    if not finer:
+        assert not rim, "the least bar is subdivided"
+    elif rim and len(rim.parts) > 1:
         check_no_blank_left(rim, pane, slack)
     elif shape.is_light and not shape.lobes:
         width = shape.right - shape.left - shape.bar
         if shape.arcs[0].start.imag - shape.sill >= width:
-            assert width / 2 - 0.6 * shape.bar < pane + slack, "a tall light has room for two"
+            assert width / 2 - finer < pane + slack, "a tall light has room for two"
         assert shape.right - shape.left < 4 * (pane + shape.bar), "a wide light isn't subdivided"
-        assert rim or not has_room_for_head(shape, pane, slack), "there's room for a head"
+        assert rim or not has_room_for_head(shape, finer, pane, slack), "there's room for a head"
     elif shape.is_circle and rim:
-        assert not has_room_for_trefoil(rim.radius / 3, rim.bar, pane), "there's room for a rose"
+        assert not has_room_for_trefoil(rim.radius / 3, rim.bar, next_bar(rim.bar, min_bar), pane), "there's room for a rose"
     elif shape.is_circle:
-        assert not has_room_for_trefoil(shape.radius, shape.bar, pane), "there's room for a foil"
+        assert not has_room_for_trefoil(shape.radius, shape.bar, finer, pane), "there's room for a foil"
 
 
 def read_box(rect):
@@ -307,12 +314,13 @@ def check_paint(picture, groups):
         assert all(layer.get("stroke", wall) != wall for layer in stone), "a bar can't be seen"
 
 
-def check_window(frame, opening, bar, pane, slack):
+def check_window(frame, opening, bar, min_bar, pane, slack):
     width, height, pointedness = opening
     arc = frame.arcs[0]
     assert abs(frame.right - frame.left - frame.bar - width) < slack, "the width is wrong"
     assert abs(arc.radius - frame.bar / 2 - width / 2 * (1 + pointedness)) < slack, "the arc is wrong"
     assert abs(frame.distance(complex(0, frame.sill + height)) - frame.bar / 2) < slack, "the height is wrong"
+    assert abs(0.6 * frame.bar - bar) < slack, "the frame's bar is wrong"
     assert not frame.rim or abs(frame.rim.bar - bar) < slack, "the main bars are wrong"
     for shape in everything_in(frame):
         rim = shape.rim
@@ -320,13 +328,15 @@ def check_window(frame, opening, bar, pane, slack):
             check_rim(shape, slack)
         if rim and shape.is_light:
             check_lights([part for part in rim.parts if part.is_light], rim, slack)
-        check_no_room_left(shape, pane, slack)
+        check_no_room_left(shape, min_bar, pane, slack)
         if shape.is_light:
             check_mirrored(shape, slack)
         elif rim and len(rim.parts) > 1:
             check_facing_outward(rim, slack)
         for part in rim.parts if rim else []:
             assert part.bar < shape.bar, "the bars don't get thinner"
+            assert part.bar >= min_bar, "a bar is too thin"
+            assert math.isclose(part.bar, next_bar(shape.bar, min_bar), rel_tol=2e-4), "a bar is wrong"
             assert part.holds_pane(pane - 2 * slack), "a main pane is too small"
             if part.is_circle:
                 check_circle(part, rim, pane, slack)
@@ -334,21 +344,31 @@ def check_window(frame, opening, bar, pane, slack):
                 check_lobes(part, rim, slack)
 
 
-def check_row(openings, bar, pane, seed):
+def check_row(openings, bar, pane, seed, min_bar=0):
     command = [os.environ["PROGRAM"], f"--bar={bar}", f"--pane={pane}", f"--seed={seed}"]
     command += [f"{width}x{height}:{pointedness}" for width, height, pointedness in openings]
+    given = [f"--min-bar={min_bar}"] if min_bar else []
     slack = 0.002 * min(bar, pane)
+
+    def run(*options):
+        return subprocess.run(command + list(options), check=True, stdout=subprocess.PIPE, text=True).stdout
+
     try:
-        picture = xml.fromstring(subprocess.run(command, check=True, stdout=subprocess.PIPE).stdout)
+        drawn = run(*given)
+        if min_bar:
+            before = run()
+            thinnest = min(map(float, re.findall(r"class='bars'.* stroke-width='(.*)'", before)))
+            assert thinnest < min_bar or drawn == before, "a row has changed, though no bar was too thin"
+        picture = xml.fromstring(drawn)
         groups = picture.findall(SVG + "g[@class='window']")
         frames = [read_window(group) for group in groups]
         assert len(frames) == len(openings)
         check_layout(picture, groups, frames, slack)
         check_paint(picture, groups)
         for frame, opening in zip(frames, openings):
-            check_window(frame, opening, bar, pane, slack)
+            check_window(frame, opening, bar, min_bar, pane, slack)
     except Exception:
-        print("failed for:", *command[1:])
+        print("failed for:", *command[1:], *given)
         raise
     return [shape for frame in frames for shape in everything_in(frame)]
 
@@ -385,6 +405,19 @@ for seed in range(int(os.environ.get("ROWS", 500))):
     scale = rng.choice([0.01, 3, 2400, 1e7])
     openings = [random_opening(rng, scale) for _ in range(3)]
     seen += check_row(openings, scale / 10 ** rng.uniform(0.8, 2.6), scale / 10 ** rng.uniform(0.5, 1.5), seed)
+
+# The least bar is anywhere from far below the finest bars to as thick as the main ones.
+seen += check_row([(2400, 4600, 1)], bar=50, pane=150, seed=3, min_bar=15)
+thickened = 0
+for seed in range(int(os.environ.get("ROWS", 200))):
+    scale = rng.choice([0.01, 3, 2400, 1e7])
+    openings = [random_opening(rng, scale) for _ in range(3)]
+    bar, pane = float(f"{scale / 10 ** rng.uniform(0.8, 2.6):.3}"), scale / 10 ** rng.uniform(0.5, 1.5)
+    share = rng.choice([1, 0.6, 0.6 ** rng.uniform(0, 2), 0.6 ** rng.uniform(0, 3), 0.6 ** rng.uniform(2, 6)])
+    min_bar = float(f"{bar * share:.8}")
+    shapes = check_row(openings, bar, pane, seed, min_bar)
+    thickened += share not in [1, 0.6] and any(shape.bar == min_bar for shape in shapes)
+assert thickened > 30, "too few rows had a thickened bar"
 
 assert len({family_lobes(seed) for seed in range(4)}) > 1, "the seed doesn't choose the family"
 

@@ -12,3 +12,4 @@ cmp printed.svg saved.svg
 "$PROGRAM" --pane 0.24 --bar 0.0001 240x240 | tail -n 1 | grep -qx '</svg>'
 "$PROGRAM" --pane 0.24 --bar 0.0001 240x240 --unit mm --cut | tail -n 1 | grep -qx '</svg>'
 test "$("$PROGRAM" --pane 0.24 --bar 0.0001 240x240 --unit mm --list | wc -l)" -gt 100000
+"$PROGRAM" --pane 0.24 --bar 0.0001 --min-bar 0.00002 240x240 | grep -c "width='0.00002'" | grep -qx 1
