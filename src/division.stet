@@ -22,6 +22,9 @@ pub data Sizes { bar: Thickness, min_pane: F64, min_bar: F64 = 0.0 }
 
 // The sizes of the next level. Its bars have to be thinner, so there's none after `min_bar`.
 pub fn Sizes.finer(self) -> Sizes? {
+  // A level is only given up when these bars are already the thinnest.
+  claim if result is none { @min_bar >= least_reaching(@bar) }
+
   tapered = @bar * taper
   if tapered >= least_reaching(@min_bar) { return Sizes { ..self, bar: tapered } }
   if @min_bar >= least_reaching(@bar) { return none }

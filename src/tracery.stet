@@ -2,6 +2,7 @@
 import ./division { Sizes, Spot, taper }
 import ./geometry { Arch, Point }
 import ./inspection { are_circles_seated }
+import ./opening { least_reaching }
 import ./piece { Outline, Piece, Window }
 import ./style { Style }
 
@@ -51,32 +52,54 @@ spec fn has_thinner_bars_at_each_level(pieces: [Piece]) -> Bool {
   }
 }
 
-// Whether `bar` is what's left of `thickest` after it has tapered for this many levels.
-spec fn is_tapered(bar: F64, thickest: F64, levels: Int) -> Bool {
+// Whether `bar` is what's left of `thickest` after it has tapered for this many levels. One that
+// would be thinner than `min_bar` is that thick, and no level follows it.
+spec fn is_tapered(bar: F64, thickest: F64, min_bar: F64, levels: Int) -> Bool {
   claim if result { 1e-50 <= bar <= thickest }
-  claim if result and levels > 0 { bar < thickest }
+  claim if result and levels > 0 { bar < thickest and bar >= least_reaching(min_bar) }
 
   1e-50 <= thickest <= 1e50
-    and if levels <= 0 { bar == thickest } else { is_tapered(bar, thickest * taper, levels - 1) }
+    and if levels <= 0 {
+      bar == thickest
+    } else if thickest * taper >= least_reaching(min_bar) {
+      is_tapered(bar, thickest * taper, min_bar, levels - 1)
+    } else {
+      levels == 1 and bar == min_bar and 1e-50 <= bar < thickest
+    }
 }
 
-spec fn tapers_from(pieces: [Piece], level: Int, thickest: F64) -> Bool {
+// `sizes` are those of `level`, and no piece is above that.
+spec fn tapers_from(pieces: [Piece], level: Int, sizes: Sizes) -> Bool {
   every piece in pieces {
-    piece.level >= level and is_tapered(piece.bar, thickest, piece.level - level)
+    piece.level >= level and is_tapered(piece.bar, sizes.bar, sizes.min_bar, piece.level - level)
   }
 }
 
-proof fn deeper_is_thinner(a: F64, b: F64, thickest: F64, a_levels: Int, b_levels: Int) {
-  about is_tapered(a, thickest, a_levels), is_tapered(b, thickest, b_levels)
+proof fn deeper_is_thinner(
+  a: F64,
+  b: F64,
+  thickest: F64,
+  min_bar: F64,
+  a_levels: Int,
+  b_levels: Int,
+) {
+  about is_tapered(a, thickest, min_bar, a_levels), is_tapered(b, thickest, min_bar, b_levels)
 
   require 0 <= a_levels <= b_levels
-  require is_tapered(a, thickest, a_levels), is_tapered(b, thickest, b_levels)
+  require is_tapered(a, thickest, min_bar, a_levels), is_tapered(b, thickest, min_bar, b_levels)
 
   claim if a_levels == b_levels { a == b } else { a > b }
 
-  if a_levels > 0 {
-    deeper_is_thinner(a, b, thickest * taper, a_levels - 1, b_levels - 1)
+  if a_levels > 0 and thickest * taper >= least_reaching(min_bar) {
+    deeper_is_thinner(a, b, thickest * taper, min_bar, a_levels - 1, b_levels - 1)
   }
+}
+
+proof fn tapers_one_more(pieces: [Piece], level: Int, sizes: Sizes, finer: Sizes) {
+  require sizes.finer() is some(next) and identical(next, finer)
+  require tapers_from(pieces, level + 1, finer)
+
+  claim tapers_from(pieces, level, sizes)
 }
 
 // Puts a part's pieces at its spot. The left half of everything is made here, by reflection.
@@ -97,18 +120,20 @@ fn put(pieces: [Piece], spot: Spot) -> List<Piece> {
 fn subdivide(opening: Outline, level: Size, sizes: Sizes, style: Style) -> List<Piece> {
   claim is_symmetric(result)
   claim has_useful_panes(result, sizes.min_pane)
-  claim tapers_from(result, level, sizes.bar)
+  claim tapers_from(result, level, sizes)
 
   parts = division.divide(opening, style.motif(level), sizes) else return []
   var pieces: List<Piece> = [Piece { outline: opening, role: :rim, level, bar: sizes.bar }]
   for part in parts {
     invariant is_symmetric(pieces)
     invariant has_useful_panes(pieces, sizes.min_pane)
-    invariant tapers_from(pieces, level, sizes.bar)
+    invariant tapers_from(pieces, level, sizes)
 
     var contents: List<Piece> = [Piece { outline: part.outline, level, bar: sizes.bar }]
     if opening_inside(part.outline, sizes.bar) is some(inner) and sizes.finer() is some(finer) {
-      contents += subdivide(inner, level + 1, finer, style)
+      nested = subdivide(inner, level + 1, finer, style)
+      proof tapers_one_more(nested, level, sizes, finer)
+      contents += nested
     }
 
     pieces += put(contents, part.spot)
@@ -120,12 +145,23 @@ fn subdivide(opening: Outline, level: Size, sizes: Sizes, style: Style) -> List<
 // `sizes` has the thickness of the main bars. The frame is a level above them, and stands outside
 // the opening.
 pub fn design(opening: Arch, sizes: Sizes, style: Style) -> Window {
+  require sizes.bar >= least_reaching(sizes.min_bar)
+
   claim are_circles_seated(result.pieces)
   claim is_symmetric(result.pieces)
   claim has_useful_panes(result.pieces, sizes.min_pane)
   claim has_thinner_bars_at_each_level(result.pieces)
   claim every piece in result.pieces {
     if piece.level == 1 { piece.bar == sizes.bar }
+  }
+
+  claim every piece in result.pieces { piece.bar >= least_reaching(sizes.min_bar) }
+  claim every piece in result.pieces {
+    if piece.level == 0 {
+      piece.bar == sizes.bar / taper
+    } else {
+      is_tapered(piece.bar, sizes.bar, sizes.min_bar, piece.level - 1)
+    }
   }
 
   frame_bar = sizes.bar / taper
