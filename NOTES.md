@@ -68,6 +68,8 @@
   the others as they were.
 - A hole is all the glass that's connected. So where thick bars meet between a foil's cusps, its lobes
   and its middle are separate holes, and a scrap that's pinched shut is two.
+- `--min-bar` is about the bars themselves. Where the rounded points of two cusps only just meet, the
+  joint between them can be narrower.
 - A hole that's within a billionth of the cutter counts as holding it.
 - Around a scrap, a bar that's thinner than 2e-11 of its opening's radius is cut that thick. Rounding
   would otherwise hide where such bars join, and the stone would fall apart.

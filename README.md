@@ -8,6 +8,7 @@ true size, or a list of the gels to put behind the holes.
     stet build -o tracery
     ./tracery --bar 6 --pane 14 200x480:1.5 260x560 340x640 260x560 200x480:1.5 -o row.svg
     ./tracery --bar 0.08 --pane 0.2 --seed 7 2.4x5.6 2.4x5.6 2.4x5.6 > nave.svg
+    ./tracery --bar 50 --min-bar 15 --pane 150 --seed 3 2400x4600 -o plywood.svg
     ./tracery --cut --unit mm --cutter 6 --bar 40 --pane 380 900x2100 -o cut.svg
     ./tracery --list --unit m --scale 25 --bar 0.06 --pane 0.3 1.2x3 -o gels.csv
 
@@ -17,7 +18,8 @@ a picture wrongly if it's more than about 33 million of them across or high.
 | Argument | Meaning |
 |-|-|
 | `WIDTHxHEIGHT:POINTEDNESS` | An opening, measured inside its frame, from the sill to the apex. Pointedness runs from 0 (round) through 1 (equilateral, if it's left out) to 10 |
-| `--bar` | The thickness of the main bars. Each further level is 0.6 times as thick |
+| `--bar` | The thickness of the main bars. Each further level is 0.6 times as thick, unless `--min-bar` thickens it |
+| `--min-bar` | The least thickness for a bar, in your unit before any scaling. It can be as thick as `--bar` |
 | `--pane` | The smallest useful pane: the diameter of a disc that every light, circle and lobe of a foil has to hold. It has to be at least a thousandth of each width |
 | `--seed` | Chooses another family of designs |
 | `--unit` | What the lengths are in: `mm`, `cm`, `m`, `in` or `ft`. The SVG then states its size as cut, so it prints true |
@@ -30,6 +32,15 @@ a picture wrongly if it's more than about 33 million of them across or high.
 It exits with 2 for a bad argument, and with 1 if the output can't be written. The whole SVG is
 built in memory, which takes twice its size: up to 1.4 GB for each window at the smallest `--pane`. A
 cutting drawing takes up to 1.8 GB.
+
+## A least thickness
+With `--min-bar`, bars that would be thinner are made that thick, in the picture, the cutting drawing and
+the list. The others and the frame stay as they are. Panes are measured clear of the thickened bars, so an
+opening may get simpler tracery, or none.
+
+The bars are still thinner at each level, so the first level that's `--min-bar` thick is the last. The
+plywood window above has bars of 50, 30, 18 and 15. With `--min-bar 20` it has 50, 30 and 20, and with
+`--min-bar 50` only its main bars.
 
 ## Cutting
 "As cut" means after scaling, in millimetres for a metric unit and otherwise in inches. A hole is a
@@ -54,9 +65,13 @@ millimetres and two in inches. A window's holes are numbered by highest `top`, a
   for rounding, as the program measures panes. That measuring is only tested.
 - The main bars are `--bar` thick, the bars of one level are all alike, and those of a deeper level
   are thinner. This relies on a check at run time that no bar is under 1e-50.
+- No bar is thinner than `--min-bar`, less a billionth. Each level below the main bars is 0.6 times as
+  thick as the one above, or exactly `--min-bar` if that would be too thin, and `--min-bar` leaves the
+  frame's thickness alone. That the output is the same where no bar is too thin is only tested.
 - The step that subdivides one opening never leaves it whole while a trefoil would fit, or a three-lobed
   head with a bar's width between its cusps, as the program measures their panes. That it's applied to
-  every opening, and adds all the lights and circles that fit, is only tested.
+  every opening whose bar is thicker than `--min-bar`, and adds all the lights and circles that fit, is
+  only tested.
 - Every hole that's drawn or listed holds the cutter, less a billionth, as the program measures its disc.
   The step that chooses among an opening's patches of glass drops none that does. Finding the patches and
   measuring their discs are only tested.
@@ -75,22 +90,25 @@ proved that no design skips this check. The check's own geometry is only tested,
 pass it.
 
 **Only tested:**
-- test/measure.py reads the written SVG for 500 random rows, with geometry of its own. It measures the
-  circles, the mirroring, the panes and the bars again, and checks that:
+- test/measure.py reads the written SVG for 700 random rows, 200 of them with `--min-bar`, with geometry
+  of its own. It measures the circles, the mirroring, the panes and the bars again, and checks that:
   - no blank above the lights or in a rose would hold another pane, to within a hundredth of a pane
     and its bar, and no opening is left simpler than it has room for. A plain light has no room for
     a three-lobed head. A light whose legs are as long as its width has lights of its own whenever two
     would fit across it, but a lower one only has to if it's as wide as four panes with their bars
+  - no bar is thinner than `--min-bar`, an opening whose bar is that thick is left whole, and a row that
+    had no thinner bar is the same byte for byte
   - each window has the size that was asked for, and each level stays inside its opening
   - lobes touch the circle or arch around them, and the foils in a rose point outward
   - the windows stand apart, in order, on one sill line, and the picture holds them all
   - the stone shows in front of the glass, and the glass in front of the wall
   - the windows of a row share the foils of their third level, for four seeds
-- test/cutting.py compares the cutting drawing and the list with the picture for 64 rows, most of them
+- test/cutting.py compares the cutting drawing and the list with the picture for 89 rows, most of them
   random, with geometry of its own. It checks that:
   - each outline is closed, doesn't cross itself, and follows the edge of the picture's stone at every
     point that it samples, to a thousandth of the bar or the pane. No two holes share a patch of glass
   - with a very fine cutter, the glass that it samples along each bar is all in holes
+  - in the 25 rows with `--min-bar`, the stone is at least that thick behind each point that it samples
   - a wider cutter leaves just the holes that hold it, to within about a hundredth, with the same bounds
   - each line of the list has its hole's glass and figures, and each number fits in its hole
   - the stated size is right, and the windows are where the picture has them
