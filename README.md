@@ -57,30 +57,30 @@ window's axis, how far its top is above the opening's bottom, and its size. They
 millimetres and two in inches. A window's holes are numbered by highest `top`, and then by lowest `x`.
 
 ## How sure it is
-**Proved,** of the design and its holes. No proof reaches the SVG or the text that they're turned into.
-- Every opening has a twin at its mirrored position, turned the mirrored way, with the same outline
-  and so the same number of lobes. That holds across a window, and across each nested arch before it's
-  moved into place. That an outline is itself drawn symmetric is only tested.
-- Every light, circle and foil that subdividing makes has a pane of at least `--pane`, less a billionth
-  for rounding, as the program measures panes. That measuring is only tested.
-- The main bars are `--bar` thick, the bars of one level are all alike, and those of a deeper level
-  are thinner. This relies on a check at run time that no bar is under 1e-50.
-- No bar is thinner than `--min-bar`, less a billionth. Each level below the main bars is 0.6 times as
-  thick as the one above, or exactly `--min-bar` if that would be too thin, and `--min-bar` leaves the
-  frame's thickness alone. That the output is the same where no bar is too thin is only tested.
-- The step that subdivides one opening never leaves it whole while a trefoil would fit, or a three-lobed
-  head with a bar's width between its cusps, as the program measures their panes. That it's applied to
-  every opening whose bar is thicker than `--min-bar`, and adds all the lights and circles that fit, is
+**Proved,** of the design and its holes. The proofs take the program's own word for the size of a pane or
+a hole. That measuring is only tested, and so are reading your arguments and writing the SVG or the list.
+A size may fall short of its limit by a billionth, for rounding.
+- Every opening has a twin at its mirrored position, with the same outline and so the same number of
+  lobes. That holds across a window, and across each nested arch. That twins are drawn as mirror images
+  is only tested.
+- Every light, circle and lobe of a foil that subdividing makes has a pane of at least `--pane`.
+- The main bars are `--bar` thick. Each further level is thinner: 0.6 times the one above, or exactly
+  `--min-bar` if that would be too thin. This relies on a check at run time that no bar is under 1e-50.
+- No bar of the design is thinner than `--min-bar`, and the frame keeps its thickness. That the bars are
+  cut that thick is only tested, and so is that the output is unchanged where none was too thin. Where
+  two bars only just overlap, the joint between them can be much narrower than `--min-bar`.
+- An opening that's tried for tracery gets some if a trefoil would fit, or a three-lobed head with a bar's
+  width between its cusps. That every opening whose bar is thicker than `--min-bar` is tried, and gets
+  all the lights and circles that fit, is only tested.
+- Every hole holds the cutter, and no patch of glass is passed over as too small if it holds the cutter.
+  Finding the patches and gathering all their holes are only tested. So is working out the cutter's size
+  from `--cutter`, `--scale` and `--pane`.
+- A cutter that's no wider than `--pane` as cut is accepted, and no main pane is left solid as too small
+  for the cutter. That a wider cutter is refused is only tested, and so is that each lobe is cut when
+  thick bars part a foil.
+- Every hole of a window has a twin with the same glass and figures but for the sign of `x`. A hole on
+  the axis is its own twin. The holes are in order of `top` and then `x`. That the figures are right is
   only tested.
-- Every hole that's drawn or listed holds the cutter, less a billionth, as the program measures its disc.
-  The step that chooses among an opening's patches of glass drops none that does. Finding the patches and
-  measuring their discs are only tested.
-- A cutter that's no wider than the pane as cut is accepted, and none that's accepted is too wide for a
-  main pane. The step that cuts one main pane gives a hole whenever the cutter fits that pane. That it's
-  applied to every pane, and to each lobe of a foil that its bars have parted, is only tested.
-- Every hole of a window has a twin with the same glass and figures but for the sign of `x`, which may be
-  itself if `x` is 0. The holes are in order of `top` and then `x`. That the figures are right, and that
-  a twin is drawn as the mirror image, are only tested.
 
 **Checked on every call:** each circle of a finished window, including a rose's hub and petals, lies in
 its opening and outside the lights and circles beside it, crosses none of them, and touches them at
