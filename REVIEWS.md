@@ -44,3 +44,28 @@ One small bug, and four things for the owner to decide.
 4. **The picture can round a bar to just under `--min-bar`.**
    `--bar 12.3454 --min-bar 12.3454 --pane 60 480x960` draws bars of 12.345. That's too little to matter
    in wood, but rules 12 and 13 can't both hold to the letter here.
+
+## 2027-01-07, a second look at the same program
+No new bug. The bug and the four questions above are still open.
+
+### What I tried
+- 176,000 windows of `--cut`, many with thick bars that pinch scraps shut. Every number fits in its own hole.
+- 61,000 drawings against their pictures, with a checker of my own and a 0.5 mm cutter. The outlines follow
+  the stone, the sampled glass is in exactly one hole, and no small scrap holds a larger disc than was found.
+- Blanks among the main bars of 2.4 million windows. Ten hold a disc of `--pane`, but only just off the
+  axis, where neither one pane nor a mirrored pair fits. Rule 8 allows that.
+- 2,700 finer windows, 30 to 90 panes across and many with hardly any legs, through the checks of
+  test/measure.py or test/cutting.py. All passed.
+- 6,400 rows of equal openings, lowering `--pane` in steps. None lost its lights as the pane got smaller.
+- 17,600 rows against builds from before the last two tickets. Without the new options, the output is the
+  same byte for byte. So are the drawing and the list when `--min-bar` equals the thinnest bar, and the list
+  when the same row is given in mm, cm and m.
+- The picture and the drawing in Chromium, in metres, down to a window 0.096 wide. They look as in mm.
+- Saving to a named pipe, over a private file, from six runs at once, past a limit on file size, and in a run
+  that's refused or killed. No saved file was left part-written.
+
+### Too small to count as bugs
+- `--scale 1:12.5` is refused, though NOTES.md says "1:12.5 is accepted", meaning `--scale 12.5`. The message
+  suggests "a number, such as 0.5", which is refused too.
+- `--pane 1 --bar 0.000001 --seed 4 1000x9000:10` takes 1.6 GB, and 1.9 GB with
+  `--cut --unit mm --cutter 0.000001`. README.md says up to 1.4 and 1.8.
