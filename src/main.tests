@@ -455,3 +455,42 @@ test "a least bar that no bar is thinner than changes nothing" with scenarios {
     expect run_command("{output} {command} --min-bar {min_bar}") == before
   })
 }
+
+fn solid(window: Int) -> Text {
+  "tracery: window {window} stays solid: the cutter doesn't fit its opening\n"
+}
+
+test "a window that's cut with no hole is warned of" with scenarios {
+  with_tool(() => {
+    command = "--unit mm --bar 30 --pane 500 --cutter 500 450x1800:2"
+    expect run_command("--list {command}")
+      == CommandResult { stdout: "window,hole,glass,x,top,width,height\n", stderr: solid(1) }
+    expect run_command("--cut {command} -o cut.svg") == CommandResult { stderr: solid(1) }
+    expect (read_file("cut.svg") else "").ends_with("</svg>\n")
+  })
+}
+
+test "an opening in the wrong unit doesn't drop out of the list unnoticed" with scenarios {
+  lines = """
+    window,hole,glass,x,top,width,height
+    1,1,ruby,0.0,2076.8,229.1,81.2
+    1,2,emerald,0.0,1974.4,638.6,638.6
+    1,3,ruby,-341.9,1666.6,176.2,455.6
+    1,4,ruby,341.9,1666.6,176.2,455.6
+    1,5,sapphire,-225.0,1357.2,386.0,1357.2
+    1,6,sapphire,225.0,1357.2,386.0,1357.2
+    1,7,ruby,0.0,1304.8,160.2,144.9
+    3,1,emerald,0.0,2017.1,472.9,472.9
+    3,2,ruby,-329.8,1821.7,182.6,376.1
+    3,3,ruby,329.8,1821.7,182.6,376.1
+    3,4,sapphire,-225.0,1587.9,386.0,1587.9
+    3,5,sapphire,225.0,1587.9,386.0,1587.9
+    3,6,ruby,0.0,1513.2,140.2,140.5
+
+    """
+
+  with_tool(() => {
+    expect run_command("--list --unit mm --bar 40 --pane 380 --seed 5 900x2100 0.9x2.1 900x2100")
+      == CommandResult { stdout: lines, stderr: solid(2) }
+  })
+}
