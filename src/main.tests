@@ -494,3 +494,31 @@ test "an opening in the wrong unit doesn't drop out of the list unnoticed" with 
       == CommandResult { stdout: lines, stderr: solid(2) }
   })
 }
+
+// Few enough that a row repeats them. They run from a speck to one with room for lights.
+const sample_openings: List<Text> = ["0.9x2.1", "100x300", "150x400:2", "300x150:0", "600x600:1.5"]
+
+type Sample = Int where 0 <= it < sample_openings.size
+type SampleRow = List<Sample> where 1 <= it.size <= 8
+
+test "the warnings are exactly those that the output calls for" (row: SampleRow, seed: u8)
+    with scenarios {
+  sizes = each("--bar 100 --pane 160", "--bar 20 --pane 300")
+  cutter = each("", "--cutter 100", "--scale 2 --cutter 80")
+  command = "{sizes} --seed {seed} {row.map(at => sample_openings[at]).join(" ")}"
+  with_tool(() => {
+    listed = run_command("--list --unit mm {cutter} {command}")
+    drawn = run_command("--cut --unit mm {cutter} {command}")
+    outlines = drawn.stdout.split_text("<g class='window'").list()
+    var when_cut = ""
+    for window in 1..=row.size {
+      has_hole = listed.stdout.contains("\n{window},")
+      expect outlines[window].contains("class='hole'") == has_hole
+      if not has_hole { when_cut.add(solid(window)) }
+    }
+
+    expect listed.exit_code == 0 and listed.stderr == when_cut
+    expect drawn.exit_code == 0 and drawn.stderr == when_cut
+    expect run_command("{command} -o row.svg") == CommandResult {}
+  })
+}
