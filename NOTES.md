@@ -27,6 +27,7 @@
 11. `--unit`, `--scale`, `--cutter`, `--cut` and `--list` never change a design.
 12. No bar is thinner than `--min-bar`, in the picture or in the cutting drawing.
 13. Without `--min-bar`, or where no bar would be thinner than it, the output is exactly the same.
+14. I'm warned of every window that stays solid when cut, and of no other.
 
 ## Other rules
 - A main pane is an arched light, a circle or a lobe of a foil. Its size is the diameter of the largest

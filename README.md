@@ -33,6 +33,15 @@ It exits with 2 for a bad argument, and with 1 if the output can't be written. T
 built in memory, which takes twice its size: up to 1.4 GB for each window at the smallest `--pane`. A
 cutting drawing takes up to 1.8 GB.
 
+## Warnings
+Each warning is one line on standard error, and windows count from 1. The command still writes all its
+output, and exits with 0. The warnings follow the output, in the windows' order. A command that's refused,
+or can't write its output, gives none.
+
+With `--cut` or `--list`, you're told of each window that has no hole. Check its unit, and the cutter.
+
+    tracery: window 2 stays solid: the cutter doesn't fit its opening
+
 ## A least thickness
 With `--min-bar`, bars that would be thinner are made that thick, in the picture, the cutting drawing and
 the list. The others and the frame stay as they are. Panes are measured clear of the thickened bars, so an

@@ -134,3 +134,9 @@ pub fn holes_of(window: Window, cutter: F64) -> List<Hole> {
   // Measuring in from the frame's centre line would lose digits, if the frame dwarfs its opening.
   cut_pane(Piece { ..window.frame(), outline: :arch(window.opening), bar: 0.0 }, cutter)
 }
+
+// Whether the window has no hole. A subdivided one has main panes, which every cutter that's
+// accepted fits, so its holes needn't be found twice.
+pub fn stays_solid(window: Window, cutter: F64) -> Bool {
+  window.pieces.size == 1 and holes_of(window, cutter).is_empty()
+}

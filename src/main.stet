@@ -14,6 +14,7 @@ import ./scale { Cutting, Reduction, Scale, Unit }
 import ./style
 import ./svg
 import ./tracery
+import ./warning
 
 // Draws a row of Gothic windows as an SVG. Give every length in the same unit.
 data Options {
@@ -45,6 +46,13 @@ Options is cli.Cli {
 }
 
 type Output = picture(Scale?) | drawing(Cutting) | list(Cutting)
+
+fn Output.cutting(self) -> Cutting? {
+  match self {
+    :picture(_) => none
+    :drawing(cutting) | :list(cutting) => cutting
+  }
+}
 
 // The ways in which options can be wrong together.
 table Refusal        | message: Str {
@@ -112,6 +120,11 @@ fn main() -> u8 {
 
   io.save_or_print(options.out?.path(), add => add(text)) catch e {
     return report_error(1, "couldn't write the {name}: {e}")
+  }
+
+  // These come last, so that the output doesn't scroll them out of sight.
+  for found in warning.for_row(windows, output.cutting()) {
+    io.print_error("tracery: {found.message()}")
   }
 
   0

@@ -290,9 +290,13 @@ def check_row(openings, bar, pane, seed, unit="mm", scale=1, cutter=None, min_ba
     given = [f"--cutter={cutter / scale}"] if cutter else []
     slack = 0.001 * min(bar, pane)
     to_cut, symbol = UNITS[unit][0] / scale, UNITS[unit][1]
+    warned = {}
 
     def run(*options):
-        return subprocess.run(command + list(options), check=True, stdout=subprocess.PIPE, text=True).stdout
+        done = subprocess.run(command + list(options), capture_output=True, text=True)
+        assert done.returncode == 0, done.stderr
+        warned[options] = [int(window) for window in re.findall(r"window (\d+) stays solid", done.stderr)]
+        return done.stdout
 
     try:
         root = xml.fromstring(run())
@@ -308,6 +312,8 @@ def check_row(openings, bar, pane, seed, unit="mm", scale=1, cutter=None, min_ba
         # The finest cutter shows all the holes, from which the real one chooses.
         finest = read_drawing(run("--cut", f"--cutter={5 * slack / scale}"), root)
         chosen = read_drawing(run("--cut", *given), root)
+        solid = [at + 1 for at, (holes, _, _) in enumerate(chosen) if not holes]
+        assert warned[("--cut", *given)] == warned[("--list", *given)] == solid, "the wrong windows are called solid"
         for at, group in enumerate(root.findall(SVG + "g")):
             picture = Picture(group, colours)
             (all_holes, _, all_labels), (holes, edge, labels) = finest[at], chosen[at]
