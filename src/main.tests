@@ -495,6 +495,43 @@ test "an opening in the wrong unit doesn't drop out of the list unnoticed" with 
   })
 }
 
+fn repeated(window: Int, earliest: Int) -> Text {
+  "tracery: window {window} is identical to window {earliest}: try a smaller --pane\n"
+}
+
+test "equal openings whose lights only just fit keep their design, and are warned of"
+    with scenarios {
+  lines = """
+    window,hole,glass,x,top,width,height
+    1,1,emerald,0.0,485.1,242.9,242.9
+    1,2,sapphire,-150.0,200.0,200.0,200.0
+    1,3,sapphire,150.0,200.0,200.0,200.0
+    2,1,emerald,0.0,485.1,242.9,242.9
+    2,2,sapphire,-150.0,200.0,200.0,200.0
+    2,3,sapphire,150.0,200.0,200.0,200.0
+    3,1,emerald,0.0,485.1,242.9,242.9
+    3,2,sapphire,-150.0,200.0,200.0,200.0
+    3,3,sapphire,150.0,200.0,200.0,200.0
+
+    """
+
+  with_tool(() => {
+    command = "--bar 100 --pane 160 600x600:1.5 600x600:1.5 600x600:1.5"
+    expect run_command("--list --unit mm --cutter 100 {command}")
+      == CommandResult { stdout: lines, stderr: repeated(2, 1) + repeated(3, 1) }
+    expect run_command("--bar 80 --pane 745 --seed 7 1800x2000:1.5 1800x2000:1.5").stderr
+      == repeated(2, 1)
+  })
+}
+
+test "identical windows needn't have lights, or be neighbours" with scenarios {
+  with_tool(() => {
+    command = "--bar 20 --pane 300 --seed 13 450x1120:2 900x2100 450x1120:2"
+    expect run_command("{command} -o row.svg") == CommandResult { stderr: repeated(3, 1) }
+    expect read_file("row.svg") == run_command(command).stdout
+  })
+}
+
 // Few enough that a row repeats them. They run from a speck to one with room for lights.
 const sample_openings: List<Text> = ["0.9x2.1", "100x300", "150x400:2", "300x150:0", "600x600:1.5"]
 
