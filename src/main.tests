@@ -532,8 +532,19 @@ test "identical windows needn't have lights, or be neighbours" with scenarios {
   })
 }
 
-// Few enough that a row repeats them. They run from a speck to one with room for lights.
-const sample_openings: List<Text> = ["0.9x2.1", "100x300", "150x400:2", "300x150:0", "600x600:1.5"]
+// Few enough that a row repeats them. They run from a speck to one with room for lights, and some
+// differ by a hair, which the picture may or may not show.
+const sample_openings: List<Text> = [
+  "0.9x2.1",
+  "100x300",
+  "100x300.000001",
+  "100x300.002",
+  "150x400:2",
+  "300x150:0",
+  "600x600:1.5",
+  "600.0000001x600:1.5",
+  "900x2100",
+]
 
 type Sample = Int where 0 <= it < sample_openings.size
 type SampleRow = List<Sample> where 1 <= it.size <= 8
@@ -547,15 +558,20 @@ test "the warnings are exactly those that the output calls for" (row: SampleRow,
     listed = run_command("--list --unit mm {cutter} {command}")
     drawn = run_command("--cut --unit mm {cutter} {command}")
     outlines = drawn.stdout.split_text("<g class='window'").list()
-    var when_cut = ""
+    shapes = drawings(command)
+    var when_cut = "", when_pictured = ""
     for window in 1..=row.size {
       has_hole = listed.stdout.contains("\n{window},")
       expect outlines[window].contains("class='hole'") == has_hole
       if not has_hole { when_cut.add(solid(window)) }
+      if shapes[..window - 1].find(shapes[window - 1]) is some(earliest) {
+        when_cut.add(repeated(window, earliest + 1))
+        when_pictured.add(repeated(window, earliest + 1))
+      }
     }
 
     expect listed.exit_code == 0 and listed.stderr == when_cut
     expect drawn.exit_code == 0 and drawn.stderr == when_cut
-    expect run_command("{command} -o row.svg") == CommandResult {}
+    expect run_command("{command} -o row.svg") == CommandResult { stderr: when_pictured }
   })
 }

@@ -344,6 +344,16 @@ def check_window(frame, opening, bar, min_bar, pane, slack):
                 check_lobes(part, rim, slack)
 
 
+def check_warnings(warnings, groups):
+    """Each window that has just the shapes of an earlier one, in any order, is warned of."""
+    shapes = [sorted(sorted(shape.items()) for part in group for shape in part.iter()) for group in groups]
+    assert warnings == [
+        f"tracery: window {at + 1} is identical to window {shapes.index(own) + 1}: try a smaller --pane"
+        for at, own in enumerate(shapes)
+        if own in shapes[:at]
+    ], "the warnings are wrong"
+
+
 def check_row(openings, bar, pane, seed, min_bar=0):
     command = [os.environ["PROGRAM"], f"--bar={bar}", f"--pane={pane}", f"--seed={seed}"]
     command += [f"{width}x{height}:{pointedness}" for width, height, pointedness in openings]
@@ -351,12 +361,14 @@ def check_row(openings, bar, pane, seed, min_bar=0):
     slack = 0.002 * min(bar, pane)
 
     def run(*options):
-        return subprocess.run(command + list(options), check=True, stdout=subprocess.PIPE, text=True).stdout
+        done = subprocess.run(command + list(options), capture_output=True, text=True)
+        assert done.returncode == 0, done.stderr
+        return done.stdout, done.stderr.splitlines()
 
     try:
-        drawn = run(*given)
+        drawn, warnings = run(*given)
         if min_bar:
-            before = run()
+            before, _ = run()
             thinnest = min(map(float, re.findall(r"class='bars'.* stroke-width='(.*)'", before)))
             assert thinnest < min_bar or drawn == before, "a row has changed, though no bar was too thin"
         picture = xml.fromstring(drawn)
@@ -365,6 +377,7 @@ def check_row(openings, bar, pane, seed, min_bar=0):
         assert len(frames) == len(openings)
         check_layout(picture, groups, frames, slack)
         check_paint(picture, groups)
+        check_warnings(warnings, groups)
         for frame, opening in zip(frames, openings):
             check_window(frame, opening, bar, min_bar, pane, slack)
     except Exception:
@@ -401,6 +414,11 @@ seen += check_row([(600, 478, 0)] * 2, bar=8.8, pane=23, seed=81)
 
 # The last window has a narrow waist between two large circles, where a blank was once left.
 seen += check_row([(20, 10, 0)] * 3 + [(300, 150, 0)], bar=0.5, pane=3, seed=574402)
+
+# Equal openings, as the pane grows to the largest that allows them lights, and past it.
+for pane in [159, 159.9, 159.99, 159.999, 159.9999, 160, 160.001]:
+    check_row([(600, 600, 1.5)] * 12, bar=100, pane=pane, seed=1)
+
 for seed in range(int(os.environ.get("ROWS", 500))):
     scale = rng.choice([0.01, 3, 2400, 1e7])
     openings = [random_opening(rng, scale) for _ in range(3)]
