@@ -15,7 +15,8 @@
 4. The bars are thinner at each level.
 5. Each window fits the width, height and pointedness that I gave, and its curves are true arcs.
    Each level's tracery stays inside the opening that it subdivides.
-6. The windows in a row are related but not identical, and the same command draws the same row.
+6. The windows in a row are related, and the same command draws the same row. Equal openings with lights
+   get different windows, except near the largest `--pane` that allows those lights.
 7. The windows stand apart on one sill line, in the order that I gave, and none is cut off.
 8. Subdividing goes on until the bars leave no room for more. No blank above the lights or in a rose
    would hold another pane, either on the axis or as one of a mirrored pair, and no opening is left
@@ -27,7 +28,8 @@
 11. `--unit`, `--scale`, `--cutter`, `--cut` and `--list` never change a design.
 12. No bar is thinner than `--min-bar`, in the picture or in the cutting drawing.
 13. Without `--min-bar`, or where no bar would be thinner than it, the output is exactly the same.
-14. I'm warned of every window that stays solid when cut, and of no other.
+14. I'm warned of every window that stays solid when cut, and every one that's identical to an earlier
+    one, and of no other.
 
 ## Other rules
 - A main pane is an arched light, a circle or a lobe of a foil. Its size is the diameter of the largest
@@ -58,8 +60,9 @@
 - A circle becomes a rose if each petal can hold a foil. Otherwise it gets a foil, with fewer lobes
   if it needs them, or stays plain. The foils around a rose's hub each point a lobe away from it.
 - An opening with no room for lights and a circle is still drawn, even if it's smaller than `--pane`.
-  Equal openings of that kind look identical. If the cutter doesn't fit in an undivided one, it stays
-  solid, and the window has only its edge.
+  If the cutter doesn't fit in an undivided one, it stays solid, and the window has only its edge.
+- Windows are compared to the digits that the picture gives. So openings that differ by less than that can
+  be identical, and windows whose only difference is too small to cut or to list are not.
 - A scale needn't be whole, so 1:12.5 is accepted.
 - An opening that's lower than its own arch is refused, and so is a length outside 0.000001 to
   1000000000.

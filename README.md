@@ -42,6 +42,16 @@ With `--cut` or `--list`, you're told of each window that has no hole. Check its
 
     tracery: window 2 stays solid: the cutter doesn't fit its opening
 
+With the picture, `--cut` and `--list` alike, you're told of each window that's identical to an earlier
+one, and the earliest is named. Two are identical if the picture draws them with exactly the same shapes,
+wherever they stand. If a window has both warnings, this one is second.
+
+    tracery: window 3 is identical to window 1: try a smaller --pane
+
+Equal openings with lights get different windows, but there's a limit: near the largest `--pane` that
+allows lights, they differ very little, or not at all. Above it, they're identical. Windows that differ by
+only a hair get no warning.
+
 ## A least thickness
 With `--min-bar`, bars that would be thinner are made that thick, in the picture, the cutting drawing and
 the list. The others and the frame stay as they are. Panes are measured clear of the thickened bars, so an
@@ -122,8 +132,8 @@ pass it.
   - each line of the list has its hole's glass and figures, and each number fits in its hole
   - the stated size is right, and the windows are where the picture has them
 - With bars too thin to measure, the holes' areas add up to the opening's.
-- Equal openings either all get lights or none do. Those with lights get different windows, and the
-  same command draws the same row.
+- Equal openings either all get lights or none do. Those with lights get different windows, short of
+  the limit under "Warnings", and the same command draws the same row.
 - A change of unit changes neither what's accepted nor how many pieces are drawn, even at a limit.
 
 ## The code

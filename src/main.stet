@@ -123,7 +123,7 @@ fn main() -> u8 {
   }
 
   // These come last, so that the output doesn't scroll them out of sight.
-  for found in warning.for_row(windows, output.cutting()) {
+  for found in warning.for_row(windows, precision, output.cutting()) {
     io.print_error("tracery: {found.message()}")
   }
 

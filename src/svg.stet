@@ -24,8 +24,8 @@ fn bar_text(bar: F64, thickened: F64?) -> Text {
   if needs_digits { Precision.to_show(bar * 1e-7).text(bar) } else { thickness_text(bar) }
 }
 
-fn draw_glass(window: Window, precision: Precision) -> Html {
-  panes: List<Html> = window.pieces.map(piece => {
+fn draw_glass(pieces: [Piece], precision: Precision) -> Html {
+  panes: List<Html> = pieces.map(piece => {
     "<path fill='{glass.fill(piece)}' d='{path_data(piece, precision)}'/>\n"
   })
 
@@ -67,13 +67,24 @@ fn draw_sill(window: Window, precision: Precision) -> Html {
   "<rect fill='{stone_color}' x='{x}' y='{y}' width='{width}' height='{height}'/>\n"
 }
 
-fn draw_window(window: Window, transform: Str, precision: Precision) -> Html {
+// All that's drawn of a window, wherever it stands.
+pub fn draw_shapes(window: Window, precision: Precision) -> Html {
   parts = [
-    draw_glass(window, precision),
+    draw_glass(window.pieces, precision),
     draw_stone(window, precision),
     draw_sill(window, precision),
   ]
-  "<g class='window' transform='{transform}'>\n{parts}</g>\n"
+  "{parts}"
+}
+
+// The first of those shapes: the frame's glass, the rim's and one light's, which is nearly always
+// enough to tell a window from the others.
+pub fn draw_start(window: Window, precision: Precision) -> Html {
+  draw_glass(window.pieces.first_items(3), precision)
+}
+
+fn draw_window(window: Window, transform: Str, precision: Precision) -> Html {
+  "<g class='window' transform='{transform}'>\n{draw_shapes(window, precision)}</g>\n"
 }
 
 // With a scale, the picture states its size.
