@@ -256,7 +256,7 @@ test "feet are listed in inches, and each window counts its own holes" with scen
 
 test "a model is listed at its own size" with scenarios {
   check_list(
-    "--unit m --scale 25 --bar 0.06 --pane 0.3 --seed 17 1.2x3",
+    "--unit m --scale {each("25", "1:25")} --bar 0.06 --pane 0.3 --seed 17 1.2x3",
     """
       1,1,ruby,0.0,118.6,5.8,1.9
       1,2,violet,0.0,113.9,25.4,23.7
@@ -573,5 +573,31 @@ test "the warnings are exactly those that the output calls for" (row: SampleRow,
     expect listed.exit_code == 0 and listed.stderr == when_cut
     expect drawn.exit_code == 0 and drawn.stderr == when_cut
     expect run_command("{command} -o row.svg") == CommandResult { stderr: when_pictured }
+  })
+}
+
+test "a scale can be written as 1:N, whole or not" with scenarios {
+  check_list(
+    "--unit mm --scale 1:12.5 --cutter 6 --bar 40 --pane 380 --seed 5 900x2100",
+    """
+      1,1,emerald,0.0,157.9,51.1,51.1
+      1,2,ruby,-27.4,133.3,14.1,36.4
+      1,3,ruby,27.4,133.3,14.1,36.4
+      1,4,sapphire,-18.0,108.6,30.9,108.6
+      1,5,sapphire,18.0,108.6,30.9,108.6
+      1,6,ruby,0.0,104.4,12.8,11.6
+      """,
+  )
+}
+
+const bad_scale = "--scale has to be N or 1:N, with N from 1 to 1000"
+
+test "what isn't a scale is refused with the range, and nothing is saved" with scenarios {
+  given = each("2:25", "1:", "1:0.5", "abc", "0.5", "1:1001", "1:1:25", ":25", "1:nan", "-x", "''")
+  unit = each("--unit mm", "")
+  with_tool(() => {
+    expect run_command("{unit} --scale {given} --bar 40 --pane 380 900x2100 -o saved")
+      == refusal(bad_scale)
+    expect read_file("saved") is none
   })
 }

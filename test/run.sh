@@ -7,6 +7,7 @@ set -eu
 cmp printed.svg saved.svg
 "$PROGRAM" --help | grep -q POINTEDNESS
 "$PROGRAM" --help | grep -q -e '--min-bar LENGTH .*thick'
+"$PROGRAM" --help | grep -q -e '--scale .* 25 or 1:25'
 
 # The most detail that's allowed, with bars too thin to stop it.
 "$PROGRAM" --pane 0.24 --bar 0.0001 240x240 | tail -n 1 | grep -qx '</svg>'
