@@ -601,3 +601,25 @@ test "what isn't a scale is refused with the range, and nothing is saved" with s
     expect read_file("saved") is none
   })
 }
+
+// Thousandths, from below the range of scales to above it.
+type Thousandths = Int where -2000 <= it <= 1_002_000
+
+test "1:N does just what N does, and any other ratio is refused" (drawn: Thousandths, first: u8)
+    with scenarios {
+  thousandths = each(drawn, 999, 1000, 1_000_000, 1_000_001)
+  number = each("{F64(thousandths) / 1000.0}", "{thousandths}e-3")
+  command = "{each("", "--cut", "--list")} --unit m --bar 0.04 --pane 0.38 0.9x2.1 --scale"
+  with_tool(() => {
+    plain = run_command("{command} {number}")
+    expect run_command("{command} 1:{number}") == plain
+    expect if 1000 <= thousandths <= 1_000_000 {
+      plain.exit_code == 0
+    } else {
+      plain == refusal(bad_scale)
+    }
+
+    expect run_command("{command} {first}:{number}")
+      == if first == 1 { plain } else { refusal(bad_scale) }
+  })
+}
