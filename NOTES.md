@@ -63,7 +63,7 @@
   If the cutter doesn't fit in an undivided one, it stays solid, and the window has only its edge.
 - Windows are compared to the digits that the picture gives. So openings that differ by less than that can
   be identical, and windows whose only difference is too small to cut or to list are not.
-- A scale needn't be whole, so 1:12.5 is accepted.
+- A scale that's written as a ratio begins with exactly `1:`, so `2:50` and `1.0:25` are refused.
 - An opening that's lower than its own arch is refused, and so is a length outside 0.000001 to
   1000000000.
 - A length that's within a billionth of the smallest pane, or of its arch's height, counts as reaching

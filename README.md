@@ -10,7 +10,7 @@ true size, or a list of the gels to put behind the holes.
     ./tracery --bar 0.08 --pane 0.2 --seed 7 2.4x5.6 2.4x5.6 2.4x5.6 > nave.svg
     ./tracery --bar 50 --min-bar 15 --pane 150 --seed 3 2400x4600 -o plywood.svg
     ./tracery --cut --unit mm --cutter 6 --bar 40 --pane 380 900x2100 -o cut.svg
-    ./tracery --list --unit m --scale 25 --bar 0.06 --pane 0.3 1.2x3 -o gels.csv
+    ./tracery --list --unit m --scale 1:25 --bar 0.06 --pane 0.3 1.2x3 -o gels.csv
 
 Give every length in one unit of your choice. The SVG's coordinates are in that unit, and Chromium draws
 a picture wrongly if it's more than about 33 million of them across or high.
@@ -23,7 +23,7 @@ a picture wrongly if it's more than about 33 million of them across or high.
 | `--pane` | The smallest useful pane: the diameter of a disc that every light, circle and lobe of a foil has to hold. It has to be at least a thousandth of each width |
 | `--seed` | Chooses another family of designs |
 | `--unit` | What the lengths are in: `mm`, `cm`, `m`, `in` or `ft`. The SVG then states its size as cut, so it prints true |
-| `--scale N` | Makes the piece at 1:N, from 1 (the default) to 1000. It needs `--unit` |
+| `--scale N` or `--scale 1:N` | Makes the piece at 1:N. N runs from 1 (the default) to 1000, and needn't be whole. It needs `--unit` |
 | `--cut` | Writes the cutting drawing in place of the picture. It needs `--unit` |
 | `--list` | Writes the list of gels in place of the picture. It needs `--unit`, and can't go with `--cut` |
 | `--cutter` | The real cutter's diameter, for `--cut` or `--list`. It's in your unit, and is never scaled. It can be as wide as `--pane` as cut, and is a tenth of that if it's left out |

@@ -20,16 +20,16 @@ import ./warning
 data Options {
   // WIDTHxHEIGHT or WIDTHxHEIGHT:POINTEDNESS, where 0 is round and 1, the default, is equilateral
   openings: Openings,
-  pane: Length,       // the smallest useful pane
-  bar: Length,        // the thickness of the main bars
-  min_bar: Length?,   // thickens thinner bars to this, and makes their level the last
-  seed: Int = 1,      // chooses the family of designs
-  unit: Unit?,        // what the lengths are in, so that the SVG prints at its true size
-  scale: Reduction?,  // makes the piece at 1:N, from 1, the default, to 1000
-  cut: Bool,          // writes a cutting drawing, in place of the picture
-  list: Bool,         // lists each hole's glass and size as cut, in place of the picture
-  cutter: Length?,    // the real cutter's diameter, or a tenth of the smallest pane as cut
-  out: cli.File?,     // where to save the output, in place of printing it
+  pane: Length,         // the smallest useful pane
+  bar: Length,          // the thickness of the main bars
+  min_bar: Length?,     // thickens thinner bars to this, and makes their level the last
+  seed: Int = 1,        // chooses the family of designs
+  unit: Unit?,          // what the lengths are in, so that the SVG prints at its true size
+  scale: cli.AnyText?,  // N or 1:N, such as 25 or 1:25, with N from 1, the default, to 1000
+  cut: Bool,            // writes a cutting drawing, in place of the picture
+  list: Bool,           // lists each hole's glass and size as cut, in place of the picture
+  cutter: Length?,      // the real cutter's diameter, or a tenth of the smallest pane as cut
+  out: cli.File?,       // where to save the output, in place of printing it
 }
 
 type Openings = List<Text> where it.size > 0
@@ -41,7 +41,7 @@ Options is cli.Cli {
   pane as "--pane LENGTH",
   out as "-o --out FILE",
   unit as "--unit",
-  scale as "--scale N",
+  scale as "--scale SCALE",
   cutter as "--cutter LENGTH"
 }
 
@@ -54,8 +54,9 @@ fn Output.cutting(self) -> Cutting? {
   }
 }
 
-// The ways in which options can be wrong together.
+// The ways in which options can be wrong that cli doesn't check.
 table Refusal        | message: Str {
+  bad_scale          | "--scale has to be N or 1:N, with N from 1 to 1000"
   cut_with_list      | "--cut and --list can't be used together"
   cut_without_unit   | "--cut needs --unit"
   list_without_unit  | "--list needs --unit"
@@ -71,7 +72,14 @@ fn Options.sizes(self) -> Sizes {
   Sizes { bar: @bar, min_pane: opening.least_reaching(@pane), min_bar }
 }
 
+// The scale is read here and not by cli, so that every refusal of it gives the range.
+fn Options.reduction(self) -> Reduction {
+  given = @scale else return 1.0
+  scale.parse_reduction(given.text()) else fail Refusal.bad_scale
+}
+
 fn Options.output(self) -> Output {
+  reduction = @reduction()
   is_picture = not @cut and not @list
   if @cut and @list { fail Refusal.cut_with_list }
   if is_picture and @cutter is not none { fail Refusal.unused_cutter }
@@ -82,7 +90,7 @@ fn Options.output(self) -> Output {
     return :picture(none)
   }
 
-  true_scale = Scale { unit, reduction: @scale else 1.0 }
+  true_scale = Scale { unit, reduction }
   if is_picture { return :picture(true_scale) }
   cutting = true_scale.cutting(@cutter, @pane) else fail Refusal.wide_cutter
   if @cut { :drawing(cutting) } else { :list(cutting) }

@@ -20,7 +20,12 @@ pub table Unit | measure: Measure | size: F64 {
 
 pub Unit is cli.Cli { inch as "in" }
 
-pub type Reduction = F64 where 1.0 <= it <= 1000.0, "has to be from 1 to 1000"
+pub type Reduction = F64 where 1.0 <= it <= 1000.0
+
+// Reads N or 1:N.
+pub fn parse_reduction(text: Str) -> Reduction? {
+  Reduction.of(try text.trim_prefix("1:").to_float())
+}
 
 // The piece is made at 1:`reduction`.
 pub data Scale { unit: Unit, reduction: Reduction = 1.0 }
