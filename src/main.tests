@@ -438,6 +438,16 @@ test "rounding neither thins a thickened bar nor makes it equal to the next" wit
   })
 }
 
+const least_bar_picture: [u8] = embed "least_bar.svg"
+
+test "rounding doesn't put a bar under the least, though it wasn't thickened" with scenarios {
+  with_tool(() => {
+    drawn = run_command("--bar 12.3454 --min-bar 12.3454 --pane 200 480x960").stdout
+    expect bars_in(drawn) == "20.576 12.3454"
+    expect drawn.bytes == least_bar_picture
+  })
+}
+
 test "a least bar that no bar is thinner than changes nothing" with scenarios {
   output = each("", "--cut --unit mm", "--list --unit m")
   (command, min_bar) = each(
