@@ -448,6 +448,42 @@ test "rounding doesn't put a bar under the least, though it wasn't thickened" wi
   })
 }
 
+fn number_in(text: Str) -> F64 { text.to_float() else panic("it isn't a number") }
+
+fn figures_in(picture: Str) -> List<F64> {
+  bars_in(picture).split(' ').map(text => number_in(text))
+}
+
+type Millionths = Int where 0 <= it < 1_000_000
+
+test "no bar is drawn under the least, and only one that would be gets more digits" (
+  fraction: Millionths,
+  spare: u8,
+) with scenarios {
+  bar = 40.0 + F64(fraction) / 1e6
+  (pane, share) = each((400, 1.0), (230, 0.6), (120, 0.36))
+
+  // The least is the finest bar's thickness, or so near that five digits may fall on either side.
+  finest = (bar * share).to_fixed(8)
+  least = each(finest, (bar * share - F64(spare) * 2e-6).to_fixed(8))
+  (thickness, min_bar) = (number_in(finest), number_in(least))
+  command = "--bar {bar.to_fixed(6)} --pane {pane} --seed 5 900x2100"
+  with_tool(() => {
+    plain = run_command(command).stdout
+    rounded = figures_in(plain).min() else panic("a window has bars")
+    expect rounded.is_near(thickness, 0.001)
+
+    drawn = run_command("{command} --min-bar {least}").stdout
+    expect figures_in(drawn).all(figure => figure >= min_bar)
+    expect drawn
+      == if rounded >= min_bar {
+        plain
+      } else {
+        plain.replace("stroke-width='{rounded}'", "stroke-width='{thickness}'")
+      }
+  })
+}
+
 test "a least bar that no bar is thinner than changes nothing" with scenarios {
   output = each("", "--cut --unit mm", "--list --unit m")
   (command, min_bar) = each(
