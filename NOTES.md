@@ -27,7 +27,8 @@
     figures but for the sign of `x`.
 11. `--unit`, `--scale`, `--cutter`, `--cut` and `--list` never change a design.
 12. No bar is thinner than `--min-bar`, in the picture or in the cutting drawing.
-13. Without `--min-bar`, or where no bar would be thinner than it, the output is exactly the same.
+13. Without `--min-bar`, or where no bar would be thinner than it, the output is exactly the same. The
+    one exception is a bar's figure in the picture that five digits would put under `--min-bar`.
 14. I'm warned of every window that stays solid when cut, and every one that's identical to an earlier
     one, and of no other.
 
@@ -50,7 +51,8 @@
 - A bar that's within a billionth of `--min-bar` counts as that thick, and stays as it is. So
   `--min-bar` is only refused as too thick if it's over `--bar` by more than that.
 - The picture gives a bar's thickness to five digits. A thickened bar gets twelve, and so does the level
-  above if it's nearly as thin, so that rounding keeps them apart and doesn't undo the thickening.
+  above if it's nearly as thin, so that rounding keeps them apart and doesn't undo the thickening. So does
+  any bar that five would put under `--min-bar`, however slightly.
 - The frame stands outside the opening, and is the main bars' thickness divided by 0.6.
 - Each level adds its own bar around the opening that it subdivides, so a main mullion is a bundle
   that's thicker than `--bar`.

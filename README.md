@@ -61,6 +61,9 @@ The bars are still thinner at each level, so the first level that's `--min-bar` 
 plywood window above has bars of 50, 30, 18 and 15. With `--min-bar 20` it has 50, 30 and 20, and with
 `--min-bar 50` only its main bars.
 
+The picture gives a bar's thickness to five digits, or to twelve if the bar is thickened or five would put
+it under `--min-bar`.
+
 ## Cutting
 "As cut" means after scaling, in millimetres for a metric unit and otherwise in inches. A hole is a
 connected patch where the picture shows glass, scraps included. One that can't hold a disc as wide as the

@@ -90,7 +90,7 @@ pub fn Piece.inverted(self) -> Piece {
 pub fn Piece.moved(self, place: Place) -> Piece { Piece { ..self, place: @place.moved(place) } }
 
 // The pieces are placed relative to the opening's origin. Each comes after the one that it's in.
-pub data Window { opening: Arch, pieces: List<Piece> }
+pub data Window { opening: Arch, pieces: List<Piece>, min_bar: F64 }
 
 // The piece that goes around all the others.
 pub fn Window.frame(self) -> read Piece { @pieces[0] }

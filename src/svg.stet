@@ -17,11 +17,13 @@ const face_share = 0.72
 
 fn thickness_text(thickness: F64) -> Text { Precision.to_show(thickness).text(thickness) }
 
-// Five digits could round a thickened bar down, or hide that it's thinner than the level above. So
-// it gets twelve, and so does a bar that's nearly as thin.
-fn bar_text(bar: F64, thickened: F64?) -> Text {
-  needs_digits = thickened is some(least) and bar < 1.0002 * least
-  if needs_digits { Precision.to_show(bar * 1e-7).text(bar) } else { thickness_text(bar) }
+// A bar gets twelve digits where five would put it under `min_bar`. So does a thickened bar, and
+// one that's nearly as thin, since five could hide which of those two is thinner.
+fn bar_text(bar: F64, min_bar: F64, has_thickened_bars: Bool) -> Text {
+  short = thickness_text(bar)
+  shown = short.to_float() else panic("a thickness is written as a number")
+  needs_digits = shown < min_bar or (has_thickened_bars and bar < 1.0002 * min_bar)
+  if needs_digits { Precision.to_show(bar * 1e-7).text(bar) } else { short }
 }
 
 fn draw_glass(pieces: [Piece], precision: Precision) -> Html {
@@ -33,11 +35,11 @@ fn draw_glass(pieces: [Piece], precision: Precision) -> Html {
 }
 
 // All the edges of a level are drawn before its faces, so that bars merge where they meet.
-fn draw_bars(pieces: [Piece], thickened: F64?, precision: Precision) -> Html {
+fn draw_bars(pieces: [Piece], thickness: Str, precision: Precision) -> Html {
   bar = pieces[0].bar
   paths: List<Html> = pieces.map(piece => "<path d='{path_data(piece, precision)}'/>\n")
   """
-    <g class='bars' stroke='{shadow_color}' stroke-width='{bar_text(bar, thickened)}'>
+    <g class='bars' stroke='{shadow_color}' stroke-width='{thickness}'>
     {paths}</g>
     <g class='faces' stroke='{stone_color}' stroke-width='{thickness_text(bar * face_share)}'>
     {paths}</g>
@@ -50,10 +52,11 @@ fn draw_stone(window: Window, precision: Precision) -> Html {
   by_level = window.pieces.sorted_by(piece => -piece.level)
   finest = by_level[0]
   tapered = window.frame().bar * taper.powi(finest.level)
-  thickened = if tapered < least_reaching(finest.bar) { finest.bar } else { none }
+  has_thickened_bars = tapered < least_reaching(finest.bar)
   var levels = List<Html>()
   for pieces in by_level.chunks_by(piece => piece.level) {
-    levels.push(draw_bars(pieces, thickened, precision))
+    thickness = bar_text(pieces[0].bar, window.min_bar, has_thickened_bars)
+    levels.push(draw_bars(pieces, thickness, precision))
   }
 
   "<g fill='none' stroke-linejoin='round'>\n{levels}</g>\n"

@@ -168,5 +168,5 @@ pub fn design(opening: Arch, sizes: Sizes, style: Style) -> Window {
   frame = Piece { outline: :arch(opening.inset(-frame_bar / 2.0)), level: 0, bar: frame_bar }
   pieces: List<Piece> = [frame] + subdivide(:arch(opening), 1, sizes, style)
   if not are_circles_seated(pieces) { panic("a circle is loose, or crosses an arc") }
-  Window { opening, pieces }
+  Window { opening, pieces, min_bar: sizes.min_bar }
 }
