@@ -30,8 +30,8 @@ a picture wrongly if it's more than about 33 million of them across or high.
 | `-o` | The file to save, in place of printing |
 
 It exits with 2 for a bad argument, and with 1 if the output can't be written. The whole SVG is
-built in memory, which takes twice its size: up to 1.4 GB for each window at the smallest `--pane`. A
-cutting drawing takes up to 1.8 GB.
+built in memory, which takes twice its size: allow 2 GB for each window at the smallest `--pane`, and
+2.5 GB for each in a cutting drawing.
 
 ## Warnings
 Each warning is one line on standard error, and windows count from 1. The command still writes all its

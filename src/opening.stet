@@ -5,7 +5,7 @@ import ./geometry { Arch }
 pub type Length = F64 where 1e-6 <= it <= 1e9, "has to be from 0.000001 to 1000000000"
 pub type Pointedness = F64 where 0.0 <= it <= 10.0
 
-// A picture grows with the square of this. At the limit, one window can take 1.4 GB of memory.
+// A picture grows with the square of this. At the limit, one window needs about 2 GB of memory.
 const most_panes_across = 1000.0
 
 pub data Opening { width: Length, height: Length, pointedness: Pointedness = 1.0 }
