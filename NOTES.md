@@ -1,18 +1,13 @@
 # Notes
 
 ## Open questions about the spec
-- **May two levels both have bars of `--min-bar`?** The ticket makes every thinner bar that thick, but
-  rule 4 says that the bars are thinner at each level, and the ticket doesn't lift it. Here rule 4 wins:
-  the first level whose bars are `--min-bar` thick is the last, even if more panes would fit. So
-  `--bar 50 --min-bar 20 --pane 150 --seed 3 2400x4600` has bars of 50, 30 and 20, and no fourth level.
-  A `--min-bar` that's equal to `--bar` gives only the main bars. If equal bars will do, the finer
-  tracery can come back.
+None.
 
 ## Rules that must always hold
 1. Every circle touches the arcs that support it, and crosses no arc.
 2. An opening is subdivided only if all the main panes that result are at least my smallest pane.
 3. Mirrored openings are mirror images, with exactly the same number of lobes.
-4. The bars are thinner at each level.
+4. The bars are thinner at each level, so no two levels are both `--min-bar` thick.
 5. Each window fits the width, height and pointedness that I gave, and its curves are true arcs.
    Each level's tracery stays inside the opening that it subdivides.
 6. The windows in a row are related, and the same command draws the same row. Equal openings with lights
@@ -74,8 +69,9 @@
   the others as they were.
 - A hole is all the glass that's connected. So where thick bars meet between a foil's cusps, its lobes
   and its middle are separate holes, and a scrap that's pinched shut is two.
-- `--min-bar` is about the bars themselves. Where the rounded points of two cusps only just meet, the
-  joint between them can be narrower.
+- `--min-bar` is about the bars themselves. A joint where two whole bars only just overlap isn't a bar,
+  so it may be narrower, with no warning. That goes for every such joint, whether it's where two cusps
+  meet, where a circle passes close to a light, or anywhere else.
 - A hole that's within a billionth of the cutter counts as holding it.
 - Around a scrap, a bar that's thinner than 2e-11 of its opening's radius is cut that thick. Rounding
   would otherwise hide where such bars join, and the stone would fall apart.
