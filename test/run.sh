@@ -14,3 +14,8 @@ cmp printed.svg saved.svg
 "$PROGRAM" --pane 0.24 --bar 0.0001 240x240 --unit mm --cut | tail -n 1 | grep -qx '</svg>'
 test "$("$PROGRAM" --pane 0.24 --bar 0.0001 240x240 --unit mm --list | wc -l)" -gt 100000
 "$PROGRAM" --pane 0.24 --bar 0.0001 --min-bar 0.00002 240x240 | grep -c "width='0.00002'" | grep -qx 1
+
+# A long row loses no warning, and isn't compared pair by pair.
+"$PROGRAM" --pane 500 --bar 30 --unit mm --list --cutter 500 $(yes 450x1800:2 | head -n 20000) 2> warnings > gels.csv
+test "$(wc -l < warnings)" -eq 39999
+tail -n 1 warnings | grep -qx 'tracery: window 20000 is identical to window 1: try a smaller --pane'
