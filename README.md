@@ -89,7 +89,7 @@ A size may fall short of its limit by a billionth, for rounding.
 - The main bars are `--bar` thick. Each further level is thinner: 0.6 times the one above, or exactly
   `--min-bar` if that would be too thin. This relies on a check at run time that no bar is under 1e-50.
 - No bar of the design is thinner than `--min-bar`, and the frame keeps its thickness. That the bars are
-  cut that thick is only tested, and so is that the output is unchanged where none was too thin. Where
+  cut that thick is only tested, and so is that the output is unchanged where none was drawn too thin. Where
   two bars only just overlap, the joint between them can be much narrower than `--min-bar`.
 - An opening that's tried for tracery gets some if a trefoil would fit, or a three-lobed head with a bar's
   width between its cusps. That every opening whose bar is thicker than `--min-bar` is tried, and gets
@@ -103,6 +103,9 @@ A size may fall short of its limit by a billionth, for rounding.
 - Every hole of a window has a twin with the same glass and figures but for the sign of `x`. A hole on
   the axis is its own twin. The holes are in order of `top` and then `x`. That the figures are right is
   only tested.
+- Given which windows have no hole and which have the same shapes, each warning that's due is made once, in
+  order, and names the earliest identical window. No other is made. Finding those windows is only tested,
+  and so is printing the warnings.
 
 **Checked on every call:** each circle of a finished window, including a rose's hub and petals, lies in
 its opening and outside the lights and circles beside it, crosses none of them, and touches them at
@@ -119,11 +122,12 @@ pass it.
     a three-lobed head. A light whose legs are as long as its width has lights of its own whenever two
     would fit across it, but a lower one only has to if it's as wide as four panes with their bars
   - no bar is thinner than `--min-bar`, an opening whose bar is that thick is left whole, and a row that
-    had no thinner bar is the same byte for byte
+    drew no thinner bar is the same byte for byte
   - each window has the size that was asked for, and each level stays inside its opening
   - lobes touch the circle or arch around them, and the foils in a rose point outward
   - the windows stand apart, in order, on one sill line, and the picture holds them all
   - the stone shows in front of the glass, and the glass in front of the wall
+  - each window with the same shapes as an earlier one is warned of, and there's no other warning
   - the windows of a row share the foils of their third level, for four seeds
 - test/cutting.py compares the cutting drawing and the list with the picture for 89 rows, most of them
   random, with geometry of its own. It checks that:
@@ -134,6 +138,10 @@ pass it.
   - a wider cutter leaves just the holes that hold it, to within about a hundredth, with the same bounds
   - each line of the list has its hole's glass and figures, and each number fits in its hole
   - the stated size is right, and the windows are where the picture has them
+- In random rows, the picture, the cutting drawing and the list give exactly the warnings that their output
+  calls for.
+- The picture doesn't round a bar to under `--min-bar`.
+- `--scale 1:N` does just what `--scale N` does.
 - With bars too thin to measure, the holes' areas add up to the opening's.
 - Equal openings either all get lights or none do. Those with lights get different windows, short of
   the limit under "Warnings", and the same command draws the same row.
@@ -146,4 +154,5 @@ opening, and `tracery` nests and mirrors the divisions. `inspection` checks the 
 
 For cutting, `pane`, `scrap` and `spandrel` work out each `patch` of glass: inside an opening, behind a
 cusp, and between lights and circles. `hole` gathers those that the cutter fits, `gels` measures and lists
-them at a `scale`, and `drawing` draws them. NOTES.md has the rules, and the readings of the spec.
+them at a `scale`, and `drawing` draws them. `warning` finds the solid and the identical windows. NOTES.md
+has the rules, and the readings of the spec.

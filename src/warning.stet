@@ -29,11 +29,47 @@ fn likenesses_of(windows: [Window], precision: Precision) -> List<Text> {
   })
 }
 
+// Whether the row calls for this warning.
+spec fn is_due(warning: Warning, are_solid: [Bool], likenesses: [Text]) -> Bool {
+  match warning {
+    :solid(window) => window < are_solid.size and are_solid[window]
+    :repeated(window, earliest) => {
+      earliest < window < likenesses.size
+        and likenesses[earliest] == likenesses[window]
+        and every other in 0..earliest { likenesses[other] != likenesses[window] }
+    }
+  }
+}
+
+// Warnings come in the windows' order, and a window's solid one is first.
+spec fn rank(warning: Warning) -> Int {
+  match warning {
+    :solid(window) => 2 * window
+    :repeated(window, _) => 2 * window + 1
+  }
+}
+
 fn warnings_for(are_solid: [Bool], likenesses: [Text]) -> List<Warning> {
   require are_solid.size == likenesses.size
 
+  claim every warning: Warning {
+    result.has(warning) == is_due(warning, are_solid, likenesses)
+  }
+
+  claim every at in 1..result.size { rank(result[at - 1]) < rank(result[at]) }
+
   var warnings = List<Warning>(), first_with = Map<Text, Size>()
   for at, likeness in likenesses {
+    invariant every warning: Warning {
+      warnings.has(warning) == (rank(warning) < 2 * at and is_due(warning, are_solid, likenesses))
+    }
+
+    invariant every other in 0..at {
+      first_with.get(likenesses[other]) is some(first) and first <= other
+    }
+
+    invariant every key, first in first_with { first < at and likenesses[first] == key }
+
     if are_solid[at] { warnings.push(:solid(at)) }
     earliest = first_with.get_or_insert(likeness, at)
     if earliest < at { warnings.push(:repeated(at, earliest)) }
