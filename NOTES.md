@@ -22,35 +22,33 @@ None.
     figures but for the sign of `x`.
 11. `--unit`, `--scale`, `--cutter`, `--cut` and `--list` never change a design.
 12. No bar is thinner than `--min-bar`, in the picture or in the cutting drawing.
-13. Without `--min-bar`, or where no bar would be thinner than it, the output is exactly the same. The
-    one exception is a bar's figure in the picture that five digits would put under `--min-bar`.
+13. A `--min-bar` that thickens nothing changes nothing, but for one figure: a bar's thickness in the
+    picture, where five digits would put it under `--min-bar`.
 14. I'm warned of every window that stays solid when cut, and every one that's identical to an earlier
     one, and of no other.
 
 ## Other rules
+### Limits
+- An opening that's lower than its own arch is refused, and so is a length outside 0.000001 to
+  1000000000.
+- A scale that's written as a ratio begins with exactly `1:`, so `2:50` and `1.0:25` are refused.
+- A length that's within a billionth of a limit counts as meeting it. That goes for a pane against
+  `--pane`, `--pane` against a thousandth of the width, an opening against its arch's height, a hole or
+  `--pane` against the cutter, and a bar against `--min-bar`. Such a bar is neither refused nor thickened.
+
+### The design
 - A main pane is an arched light, a circle or a lobe of a foil. Its size is the diameter of the largest
   disc that fits in its glass, clear of the bars. The scraps between them may be smaller, and so may
   the lobes of a three-lobed head, whose light is one pane.
+- The leaf-shaped openings are the foils, and the three-lobed heads of the lights. They're never
+  subdivided, and the scraps behind their cusps stay blank.
 - Each arc of an arch has its centre as many half-widths beyond the middle as its pointedness.
-- The leaf-shaped openings are the foils, and the three-lobed heads of the lights.
 - Mirroring is within one window. Windows at mirrored places in a row get different tracery.
-- It's the centre lines of the bars that touch, so tangent bars merge into one piece of stone.
-- A circle rests on the tip of a light only where there's no room for one between smooth edges. That
-  counts as touching the light's arcs.
+- A window's design depends on the seed and its position in the row, so adding one at the end leaves
+  the others as they were.
 - A circle touches three supports, unless the only room is on an arch's axis, where it may be wedged
-  between what's above it and what's below.
-- Foils and three-lobed heads are never subdivided, and the scraps behind their cusps stay blank.
-- `--min-bar` thickens only the bars that would be thinner, and panes are measured clear of them as
-  thickened. Bars that are `--min-bar` thick leave no room for another level, so a circle that's
-  subdivided with them gets a foil, and never a rose.
-- A bar that's within a billionth of `--min-bar` counts as that thick, and stays as it is. So
-  `--min-bar` is only refused as too thick if it's over `--bar` by more than that.
-- The picture gives a bar's thickness to five digits. A thickened bar gets twelve, and so does the level
-  above if it's nearly as thin, so that rounding keeps them apart and doesn't undo the thickening. So does
-  any bar that five would put under `--min-bar`, however slightly.
-- The frame stands outside the opening, and is the main bars' thickness divided by 0.6.
-- Each level adds its own bar around the opening that it subdivides, so a main mullion is a bundle
-  that's thicker than `--bar`.
+  between what's above it and what's below. It rests on the tip of a light only where there's no room
+  for one between smooth edges, and that counts as touching the light's arcs.
 - An arch gets two or three lights only if a circle fits above them too. If it's too tight for its
   style's lights, it gets two that are lower and blunter, or higher and sharper. Failing that, it gets a
   three-lobed head, if a pane still fits on its sill and the cusps leave a bar's width between them.
@@ -58,23 +56,28 @@ None.
   if it needs them, or stays plain. The foils around a rose's hub each point a lobe away from it.
 - An opening with no room for lights and a circle is still drawn, even if it's smaller than `--pane`.
   If the cutter doesn't fit in an undivided one, it stays solid, and the window has only its edge.
-- Windows are compared to the digits that the picture gives. So openings that differ by less than that can
-  be identical, and windows whose only difference is too small to cut or to list are not.
-- A scale that's written as a ratio begins with exactly `1:`, so `2:50` and `1.0:25` are refused.
-- An opening that's lower than its own arch is refused, and so is a length outside 0.000001 to
-  1000000000.
-- A length that's within a billionth of the smallest pane, or of its arch's height, counts as reaching
-  it. So does a pane that's that close to a thousandth of the width.
-- A window's design depends on the seed and its position in the row, so adding one at the end leaves
-  the others as they were.
+
+### Bars
+- It's the centre lines of the bars that touch, so tangent bars merge into one piece of stone.
+- The frame stands outside the opening, and is the main bars' thickness divided by 0.6.
+- Each level adds its own bar around the opening that it subdivides, so a main mullion is a bundle
+  that's thicker than `--bar`.
+- A circle that's subdivided with bars of `--min-bar` gets a foil and never a rose, whose foils would
+  need another level.
+- A joint where two whole bars only just overlap isn't a bar, so it may be narrower than `--min-bar`,
+  with no warning. That goes for every such joint, whether it's where two cusps meet, where a circle
+  passes close to a light, or anywhere else.
+- The picture also gives twelve digits to the level above a thickened one, if it's nearly as thin, so
+  that rounding keeps them apart. Whether five digits put a bar under `--min-bar` is judged exactly,
+  with no allowance of a billionth.
+
+### Cutting and warnings
 - A hole is all the glass that's connected. So where thick bars meet between a foil's cusps, its lobes
   and its middle are separate holes, and a scrap that's pinched shut is two.
-- `--min-bar` is about the bars themselves. A joint where two whole bars only just overlap isn't a bar,
-  so it may be narrower, with no warning. That goes for every such joint, whether it's where two cusps
-  meet, where a circle passes close to a light, or anywhere else.
-- A hole that's within a billionth of the cutter counts as holding it.
 - Around a scrap, a bar that's thinner than 2e-11 of its opening's radius is cut that thick. Rounding
   would otherwise hide where such bars join, and the stone would fall apart.
 - A figure that's halfway between two that can be printed is rounded away from zero.
 - The cutting drawing has the picture's size and coordinates, and one group of numbers for the whole
   row. Its line is 0.1 mm wide as cut, or a quarter of the thinnest bar if that's less.
+- Windows are compared to the digits that the picture gives. So openings that differ by less than that can
+  be identical, and windows whose only difference is too small to cut or to list are not.
