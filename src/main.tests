@@ -43,10 +43,29 @@ test "a missing or impossible option is refused" with scenarios {
   })
 }
 
+test "a refusal says what's wrong, and nothing is printed" with scenarios {
+  with_tool(() => {
+    expect run_command("--bar 40 --pane 380 900x2100 900x700") == refusal(
+      "opening 900x700: it's too low for its arch, which alone is 779.4228634059948 high"
+    )
+    expect run_command("--cut --list --unit mm --bar 40 --pane 380 900x2100")
+      == refusal("--cut and --list can't be used together")
+  })
+}
+
 test "a picture that can't be saved is reported" with scenarios {
   with_tool(() => {
     run = run_command("--pane 9 --bar 6 240x520 -o missing/row.svg")
     expect run.exit_code == 1 and run.stderr.contains("couldn't write the picture")
+  })
+}
+
+test "a list that can't be saved is reported" with scenarios {
+  with_tool(() => {
+    run = run_command("--list --unit mm --bar 40 --pane 380 900x2100 -o missing/gels.csv")
+    expect run.exit_code == 1
+      and run.stdout == ""
+      and run.stderr.contains("couldn't write the list")
   })
 }
 
@@ -254,6 +273,46 @@ test "feet are listed in inches, and each window counts its own holes" with scen
   )
 }
 
+test "centimetres are listed in millimetres, and each petal of a rose has its line" with scenarios {
+  check_list(
+    "--unit cm --cutter 12 --bar 6 --pane 14 --seed 5 240x260:0.5",
+    """
+      1,1,gold,0.0,2472.7,365.4,365.4
+      1,2,gold,-366.3,2246.4,335.7,335.7
+      1,3,gold,366.3,2246.4,335.7,335.7
+      1,4,gold,0.0,2049.7,365.4,365.4
+      1,5,emerald,-772.5,1970.2,156.9,156.9
+      1,6,emerald,772.5,1970.2,156.9,156.9
+      1,7,gold,-366.3,1823.4,335.7,335.7
+      1,8,gold,366.3,1823.4,335.7,335.7
+      1,9,violet,-832.7,1740.9,317.6,294.6
+      1,10,violet,832.7,1740.9,317.6,294.6
+      1,11,gold,0.0,1626.8,365.4,365.4
+      1,12,emerald,-1034.9,1385.8,176.2,176.2
+      1,13,emerald,1034.9,1385.8,176.2,176.2
+      1,14,violet,-600.0,1345.6,455.7,441.6
+      1,15,violet,600.0,1345.6,455.7,441.6
+      1,16,ruby,-993.2,1240.3,287.1,471.6
+      1,17,ruby,-206.8,1240.3,287.1,471.6
+      1,18,ruby,206.8,1240.3,287.1,471.6
+      1,19,ruby,993.2,1240.3,287.1,471.6
+      1,20,emerald,0.0,1172.6,181.4,181.4
+      1,21,emerald,-885.0,925.9,259.8,259.8
+      1,22,emerald,-315.0,925.9,259.8,259.8
+      1,23,emerald,315.0,925.9,259.8,259.8
+      1,24,emerald,885.0,925.9,259.8,259.8
+      1,25,sapphire,-1018.5,694.7,232.4,694.7
+      1,26,sapphire,-751.5,694.7,232.4,694.7
+      1,27,sapphire,-448.5,694.7,232.4,694.7
+      1,28,sapphire,-181.5,694.7,232.4,694.7
+      1,29,sapphire,181.5,694.7,232.4,694.7
+      1,30,sapphire,448.5,694.7,232.4,694.7
+      1,31,sapphire,751.5,694.7,232.4,694.7
+      1,32,sapphire,1018.5,694.7,232.4,694.7
+      """,
+  )
+}
+
 test "a model is listed at its own size" with scenarios {
   check_list(
     "--unit m --scale {each("25", "1:25")} --bar 0.06 --pane 0.3 --seed 17 1.2x3",
@@ -438,13 +497,34 @@ test "rounding neither thins a thickened bar nor makes it equal to the next" wit
   })
 }
 
-const least_bar_picture: [u8] = embed "least_bar.svg"
+const least_bar_picture: [u8] = embed "golden/least_bar.svg"
 
 test "rounding doesn't put a bar under the least, though it wasn't thickened" with scenarios {
   with_tool(() => {
     drawn = run_command("--bar 12.3454 --min-bar 12.3454 --pane 200 480x960").stdout
     expect bars_in(drawn) == "20.576 12.3454"
     expect drawn.bytes == least_bar_picture
+  })
+}
+
+const thickened_bar_picture: [u8] = embed "golden/thickened_bar.svg"
+
+test "only the bars near a thickened one get more digits, and their faces don't" with scenarios {
+  with_tool(() => {
+    drawn = run_command("--bar 50.0004 --min-bar 50.0002 --pane 330 --seed 5 900x2100").stdout
+    expect bars_in(drawn) == "83.334 50.0004 50.0002"
+    expect drawn.bytes == thickened_bar_picture
+  })
+}
+
+const model_picture: [u8] = embed "golden/model_in_inches.svg"
+
+test "a bar that's exactly the least keeps five digits if they round it up" with scenarios {
+  with_tool(() => {
+    drawn =
+      run_command("--unit in --scale 1:8 --bar 12.3456 --min-bar 12.3456 --pane 200 480x960").stdout
+    expect bars_in(drawn) == "20.576 12.346"
+    expect drawn.bytes == model_picture
   })
 }
 
@@ -516,6 +596,16 @@ test "a window that's cut with no hole is warned of" with scenarios {
   })
 }
 
+const solid_drawing: [u8] = embed "golden/solid_in_drawing.svg"
+
+test "a solid window keeps its place in the cutting drawing, and is warned of" with scenarios {
+  with_tool(() => {
+    run = run_command("--cut --unit in --cutter 12 --bar 2 --pane 15 --seed 5 36x84 8x20")
+    expect run.exit_code == 0 and run.stderr == solid(2)
+    expect run.stdout.bytes == solid_drawing
+  })
+}
+
 test "an opening in the wrong unit doesn't drop out of the list unnoticed" with scenarios {
   lines = """
     window,hole,glass,x,top,width,height
@@ -567,6 +657,16 @@ test "equal openings whose lights only just fit keep their design, and are warne
       == CommandResult { stdout: lines, stderr: repeated(2, 1) + repeated(3, 1) }
     expect run_command("--bar 80 --pane 745 --seed 7 1800x2000:1.5 1800x2000:1.5").stderr
       == repeated(2, 1)
+  })
+}
+
+test "a window that's both solid and identical gets both warnings, in that order" with scenarios {
+  with_tool(() => {
+    expect run_command("--list --unit cm --cutter 50 --bar 3 --pane 50 45x180:2 45x180:2")
+      == CommandResult {
+        stdout: "window,hole,glass,x,top,width,height\n",
+        stderr: solid(1) + solid(2) + repeated(2, 1),
+      }
   })
 }
 
