@@ -1,10 +1,10 @@
 // Subdivides one opening by one level. The centre lines of the new bars touch each other and the
 // opening's edge.
 import math { pi }
+import ./allowance { least_reaching }
 import ./foil { Foil, head_cusp }
 import ./gap
 import ./geometry { Arc, Arch, Circle, direction, point }
-import ./opening { least_reaching }
 import ./piece { Outline, Place, origin }
 import ./search
 import ./style { Motif, Petals }

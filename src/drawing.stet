@@ -4,8 +4,9 @@ import ./gels
 import ./geometry { point }
 import ./hole { Hole }
 import ./patch { Side }
-import ./path { Precision, outline_data }
+import ./path { outline_data }
 import ./piece { Window, origin }
+import ./precision { Precision }
 import ./scale { Cutting, Scale }
 import ./sheet { Sheet, sill_width }
 

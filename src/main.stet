@@ -3,13 +3,14 @@
 import cli
 import io
 import system
+import ./allowance { least_reaching }
 import ./division { Sizes }
 import ./drawing
 import ./gels
 import ./geometry { Arch }
 import ./opening { Length }
-import ./path { Precision }
 import ./piece { Window }
+import ./precision { Precision }
 import ./scale { Cutting, Reduction, Scale, Unit }
 import ./style
 import ./svg
@@ -68,8 +69,8 @@ table Refusal        | message: Str {
 
 fn Options.sizes(self) -> Sizes {
   min_bar = @min_bar else 0.0
-  if @bar < opening.least_reaching(min_bar) { fail Refusal.thick_min_bar }
-  Sizes { bar: @bar, min_pane: opening.least_reaching(@pane), min_bar }
+  if @bar < least_reaching(min_bar) { fail Refusal.thick_min_bar }
+  Sizes { bar: @bar, min_pane: least_reaching(@pane), min_bar }
 }
 
 // The scale is read here and not by cli, so that every refusal of it gives the range.

@@ -1,4 +1,5 @@
-// The holes in the wall, as the designer gives them.
+// Reads an opening from its argument, and works out its arch.
+import ./allowance { least_reaching }
 import ./geometry { Arch }
 
 // These ranges keep the geometry well inside what floats can hold.
@@ -21,10 +22,6 @@ pub fn Problem.message(self) -> Text {
     :too_low(rise) => "it's too low for its arch, which alone is {rise} high"
   }
 }
-
-// The least length that counts as reaching `limit`. Decimals are rounded as they're read, so a
-// length that's exactly at a limit can come out just short of it.
-pub fn least_reaching(limit: F64) -> F64 { limit * (1.0 - 1e-9) }
 
 fn parse_number(text: Str) -> F64 { text.to_float() else fail Problem.malformed }
 

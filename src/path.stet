@@ -4,6 +4,7 @@ import ./foil { Foil, head_cusp, head_lobe_radius }
 import ./geometry { Arch, Point, direction, point }
 import ./patch { Side }
 import ./piece { Piece, Place }
+import ./precision { Precision }
 
 // Every arc turns counterclockwise, by less than half a turn. Near half a turn, rounding an arc's
 // ends would move its centre a long way.
@@ -58,22 +59,10 @@ fn cusped_steps(arch: Arch) -> List<Step> {
   ]
 }
 
-// Writes numbers to a fixed count of decimal places.
-pub type Precision { places: Int where 0 <= it <= 100 }
-
-// Returns a precision that gives `length` at least five significant digits.
-pub fn Precision.to_show(length: F64) -> Precision {
-  Precision { places: (4.0 - length.log10().floor()).to_int_clamped(0, 100) }
-}
-
-pub fn Precision.text(self, number: F64) -> Text {
-  fixed = number.to_fixed(@places)
-  short = if @places == 0 { fixed[..] } else { fixed.trim_end_chars("0").trim_suffix(".") }
-  if short == "-0" { "0" } else { short }
-}
-
 // SVG's y axis points down.
-fn Precision.pair(self, at: Point) -> Text { "{@text(at.x)} {@text(-at.y)}" }
+fn point_text(at: Point, precision: Precision) -> Text {
+  "{precision.text(at.x)} {precision.text(-at.y)}"
+}
 
 pub fn path_data(piece: Piece, precision: Precision) -> Text {
   steps = match piece.outline {
@@ -84,11 +73,11 @@ pub fn path_data(piece: Piece, precision: Precision) -> Text {
   }
 
   commands = steps.map(step => match step {
-    :move(to) => "M{precision.pair(piece.place.locate(to))}"
-    :line(to) => "L{precision.pair(piece.place.locate(to))}"
+    :move(to) => "M{point_text(piece.place.locate(to), precision)}"
+    :line(to) => "L{point_text(piece.place.locate(to), precision)}"
     :arc(radius, to) => {
       size = precision.text(radius)
-      "A{size} {size} 0 0 0 {precision.pair(piece.place.locate(to))}"
+      "A{size} {size} 0 0 0 {point_text(piece.place.locate(to), precision)}"
     }
     :close => "Z"
   })
@@ -102,7 +91,7 @@ const longest_turn = 2.0
 // A closed outline. Each side is drawn up to where the next begins, so that it ends where it began,
 // and one that's too short to show is left out.
 pub fn outline_data(sides: [Side], place: Place, precision: Precision) -> Text {
-  var last = precision.pair(place.locate(sides[0].at(0.0))), drawn = "M{last}"
+  var last = point_text(place.locate(sides[0].at(0.0)), precision), drawn = "M{last}"
   for at, side in sides {
     (command, turn) = match side {
       :line(_, _) => ("L", 0.0)
@@ -120,7 +109,7 @@ pub fn outline_data(sides: [Side], place: Place, precision: Precision) -> Text {
         sides[(at + 1) % sides.size].at(0.0)
       }
 
-      next = precision.pair(place.locate(end))
+      next = point_text(place.locate(end), precision)
       if next != last { drawn.add(" {command}{next}") }
       last = next
     }
@@ -128,10 +117,6 @@ pub fn outline_data(sides: [Side], place: Place, precision: Precision) -> Text {
 
   drawn + " Z"
 }
-
-expect Precision.to_show(9.0).text(120.123456) == "120.1235"
-expect Precision.to_show(9.0).text(-0.00001) == "0"
-expect Precision.to_show(50000.0).text(1200.4) == "1200"
 
 test "an arch is two legs and two arcs" {
   piece = Piece {

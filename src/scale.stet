@@ -1,6 +1,7 @@
 // The real size of a piece. "As cut" means after scaling, in millimetres or in inches.
 import cli
-import ./opening { Length, least_reaching }
+import ./allowance { least_reaching }
+import ./opening { Length }
 
 // What lengths as cut are given in, and the decimal places that they're listed to. A hairline
 // is 0.1 mm.

@@ -1,7 +1,7 @@
 // Lays out a row of windows on one sill line, in the designer's own units.
 import markup
-import ./path { Precision }
 import ./piece { Window }
+import ./precision { Precision }
 import ./scale { Scale }
 
 pub fn sill_width(window: Window) -> F64 {

@@ -1,10 +1,11 @@
 // Draws the picture of a row of windows.
 import markup
+import ./allowance { least_reaching }
 import ./division { taper }
 import ./glass
-import ./opening { least_reaching }
-import ./path { Precision, path_data }
+import ./path { path_data }
 import ./piece { Piece, Window }
+import ./precision { Precision }
 import ./scale { Scale }
 import ./sheet { Sheet, sill_width }
 

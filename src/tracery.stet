@@ -1,8 +1,8 @@
 // Designs a window, by subdividing its openings until the bars leave no room for more.
+import ./allowance { least_reaching }
 import ./division { Sizes, Spot, taper }
 import ./geometry { Arch, Point }
 import ./inspection { are_circles_seated }
-import ./opening { least_reaching }
 import ./piece { Outline, Piece, Window }
 import ./style { Style }
 

@@ -1,7 +1,7 @@
 // What the designer is told about a row that's written all the same.
 import ./hole { stays_solid }
-import ./path { Precision }
 import ./piece { Window }
+import ./precision { Precision }
 import ./scale { Cutting }
 import ./svg
 
