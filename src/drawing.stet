@@ -6,7 +6,7 @@ import ./hole { Hole }
 import ./patch { Side }
 import ./path { outline_data }
 import ./piece { Window, origin }
-import ./precision { Precision }
+import ./precision { Precision, five_digits }
 import ./scale { Cutting, Scale }
 import ./sheet { Sheet, sill_width }
 
@@ -57,8 +57,7 @@ fn thinnest_bar(windows: [Window]) -> F64 {
 
 // A hairline as cut, but never so wide that it hides a bar.
 fn line_width(bar: F64, scale: Scale) -> Text {
-  width = min(scale.unit.measure.hairline / scale.as_cut(1.0), bar / 4.0)
-  Precision.to_show(width).text(width)
+  five_digits(min(scale.unit.measure.hairline / scale.as_cut(1.0), bar / 4.0))
 }
 
 // `layout` is the picture's precision. The outlines need more, for thinner bars and small scraps.

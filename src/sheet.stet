@@ -1,7 +1,7 @@
 // Lays out a row of windows on one sill line, in the designer's own units.
 import markup
 import ./piece { Window }
-import ./precision { Precision }
+import ./precision { Precision, twelve_digits }
 import ./scale { Scale }
 
 pub fn sill_width(window: Window) -> F64 {
@@ -30,10 +30,9 @@ pub fn Sheet.new(windows: [Window], precision: Precision) -> Sheet {
   Sheet { transforms, top: -tallest - margin, width: right, height, precision }
 }
 
-// A length as cut, with its unit. It has 12 significant digits, which leaves out rounding errors.
+// A length as cut, with its unit.
 fn true_size(length: F64, scale: Scale) -> Text {
-  size = scale.as_cut(length)
-  "{Precision.to_show(size * 1e-7).text(size)}{scale.unit.measure.symbol}"
+  "{twelve_digits(scale.as_cut(length))}{scale.unit.measure.symbol}"
 }
 
 // Returns the whole SVG. With a scale, it states its size.

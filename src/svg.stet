@@ -5,7 +5,7 @@ import ./division { taper }
 import ./glass
 import ./path { path_data }
 import ./piece { Piece, Window }
-import ./precision { Precision }
+import ./precision { Precision, five_digits, twelve_digits }
 import ./scale { Scale }
 import ./sheet { Sheet, sill_width }
 
@@ -16,15 +16,13 @@ const shadow_color = "#4a4238"
 // The share of a bar's thickness that's lit. The rest shows as a dark edge on each side.
 const face_share = 0.72
 
-fn thickness_text(thickness: F64) -> Text { Precision.to_show(thickness).text(thickness) }
-
 // A bar gets twelve digits where five would put it under `min_bar`. So does a thickened bar, and
 // one that's nearly as thin, since five could hide which of those two is thinner.
 fn bar_text(bar: F64, min_bar: F64, has_thickened_bars: Bool) -> Text {
-  short = thickness_text(bar)
+  short = five_digits(bar)
   shown = short.to_float() else panic("a thickness is written as a number")
   needs_digits = shown < min_bar or (has_thickened_bars and bar < 1.0002 * min_bar)
-  if needs_digits { Precision.to_show(bar * 1e-7).text(bar) } else { short }
+  if needs_digits { twelve_digits(bar) } else { short }
 }
 
 fn draw_glass(pieces: [Piece], precision: Precision) -> Html {
@@ -42,7 +40,7 @@ fn draw_bars(pieces: [Piece], thickness: Str, precision: Precision) -> Html {
   """
     <g class='bars' stroke='{shadow_color}' stroke-width='{thickness}'>
     {paths}</g>
-    <g class='faces' stroke='{stone_color}' stroke-width='{thickness_text(bar * face_share)}'>
+    <g class='faces' stroke='{stone_color}' stroke-width='{five_digits(bar * face_share)}'>
     {paths}</g>
 
     """
@@ -67,7 +65,7 @@ fn draw_sill(window: Window, precision: Precision) -> Html {
   x = precision.text(-sill_width(window) / 2.0)
   y = precision.text(window.opening.legs)
   width = precision.text(sill_width(window))
-  height = thickness_text(window.frame().bar)
+  height = five_digits(window.frame().bar)
   "<rect fill='{stone_color}' x='{x}' y='{y}' width='{width}' height='{height}'/>\n"
 }
 
