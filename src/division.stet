@@ -5,7 +5,8 @@ import ./allowance { least_reaching }
 import ./foil { Foil, head_cusp }
 import ./gap
 import ./geometry { Arc, Arch, Circle, direction, point }
-import ./piece { Outline, Place, origin }
+import ./least_bar { LeastBar }
+import ./piece { Outline, Piece, Place, origin }
 import ./search
 import ./style { Motif, Petals }
 import ./tangent { Edge }
@@ -29,6 +30,20 @@ pub fn Sizes.finer(self) -> Sizes? {
   if tapered >= least_reaching(@min_bar) { return Sizes { ..self, bar: tapered } }
   if @min_bar >= least_reaching(@bar) { return none }
   Sizes { ..self, bar: @min_bar }
+}
+
+// The frame is a level above the main bars, whose sizes these are.
+pub fn Sizes.frame_bar(self) -> F64 { @bar / taper }
+
+// What `min_bar` did to the window that was made of these pieces. Only its last level can have been
+// thickened.
+pub fn Sizes.least_bar(self, pieces: [Piece]) -> LeastBar {
+  finest = pieces.max_by(piece => piece.level) else panic("a window has a frame")
+
+  // This rounds differently from the steps of `finer`, so a flag that was set there would change
+  // the picture's digits for some bars that are exactly a billionth under `min_bar`.
+  tapered = @frame_bar() * taper.powi(finest.level)
+  LeastBar { thickness: @min_bar, has_thickened_bars: tapered < least_reaching(finest.bar) }
 }
 
 pub fn Sizes.allows(self, outline: Outline) -> Bool { outline.pane_size(@bar) >= @min_pane }

@@ -497,6 +497,18 @@ test "rounding neither thins a thickened bar nor makes it equal to the next" wit
   })
 }
 
+test "a bar gets twelve digits once it's thickened by more than a billionth" with scenarios {
+  (min_bar, bars) = each(
+    ("26.7576000267576", "74.327 44.596 26.758"),
+    ("26.7576000267577", "74.327 44.596 26.7576000268"),
+  )
+
+  with_tool(() => {
+    drawn = run_command("--bar 44.596 --min-bar {min_bar} --pane 230 --seed 5 900x2100").stdout
+    expect bars_in(drawn) == bars
+  })
+}
+
 const least_bar_picture: [u8] = embed "golden/least_bar.svg"
 
 test "rounding doesn't put a bar under the least, though it wasn't thickened" with scenarios {

@@ -1,6 +1,7 @@
 // What a window is made of: outlines, each with a bar of stone along it and glass inside.
 import ./foil { Foil, disc_under_head }
 import ./geometry { Arch, Point, point }
+import ./least_bar { LeastBar }
 
 // The centre line of a bar. Every outline is symmetric about its own y axis.
 pub type Outline =
@@ -90,7 +91,7 @@ pub fn Piece.inverted(self) -> Piece {
 pub fn Piece.moved(self, place: Place) -> Piece { Piece { ..self, place: @place.moved(place) } }
 
 // The pieces are placed relative to the opening's origin. Each comes after the one that it's in.
-pub data Window { opening: Arch, pieces: List<Piece>, min_bar: F64 }
+pub data Window { opening: Arch, pieces: List<Piece>, least_bar: LeastBar }
 
 // The piece that goes around all the others.
 pub fn Window.frame(self) -> read Piece { @pieces[0] }

@@ -1,11 +1,10 @@
 // Draws the picture of a row of windows.
 import markup
-import ./allowance { least_reaching }
-import ./division { taper }
 import ./glass
+import ./least_bar { LeastBar }
 import ./path { path_data }
 import ./piece { Piece, Window }
-import ./precision { Precision, five_digits, twelve_digits }
+import ./precision { Precision, five_digits }
 import ./scale { Scale }
 import ./sheet { Sheet, sill_width }
 
@@ -16,15 +15,6 @@ const shadow_color = "#4a4238"
 // The share of a bar's thickness that's lit. The rest shows as a dark edge on each side.
 const face_share = 0.72
 
-// A bar gets twelve digits where five would put it under `min_bar`. So does a thickened bar, and
-// one that's nearly as thin, since five could hide which of those two is thinner.
-fn bar_text(bar: F64, min_bar: F64, has_thickened_bars: Bool) -> Text {
-  short = five_digits(bar)
-  shown = short.to_float() else panic("a thickness is written as a number")
-  needs_digits = shown < min_bar or (has_thickened_bars and bar < 1.0002 * min_bar)
-  if needs_digits { twelve_digits(bar) } else { short }
-}
-
 fn draw_glass(pieces: [Piece], precision: Precision) -> Html {
   panes: List<Html> = pieces.map(piece => {
     "<path fill='{glass.fill(piece)}' d='{path_data(piece, precision)}'/>\n"
@@ -34,11 +24,11 @@ fn draw_glass(pieces: [Piece], precision: Precision) -> Html {
 }
 
 // All the edges of a level are drawn before its faces, so that bars merge where they meet.
-fn draw_bars(pieces: [Piece], thickness: Str, precision: Precision) -> Html {
+fn draw_bars(pieces: [Piece], least_bar: LeastBar, precision: Precision) -> Html {
   bar = pieces[0].bar
   paths: List<Html> = pieces.map(piece => "<path d='{path_data(piece, precision)}'/>\n")
   """
-    <g class='bars' stroke='{shadow_color}' stroke-width='{thickness}'>
+    <g class='bars' stroke='{shadow_color}' stroke-width='{least_bar.figure_for(bar)}'>
     {paths}</g>
     <g class='faces' stroke='{stone_color}' stroke-width='{five_digits(bar * face_share)}'>
     {paths}</g>
@@ -49,13 +39,9 @@ fn draw_bars(pieces: [Piece], thickness: Str, precision: Precision) -> Html {
 // Thicker bars stand in front of thinner ones.
 fn draw_stone(window: Window, precision: Precision) -> Html {
   by_level = window.pieces.sorted_by(piece => -piece.level)
-  finest = by_level[0]
-  tapered = window.frame().bar * taper.powi(finest.level)
-  has_thickened_bars = tapered < least_reaching(finest.bar)
   var levels = List<Html>()
   for pieces in by_level.chunks_by(piece => piece.level) {
-    thickness = bar_text(pieces[0].bar, window.min_bar, has_thickened_bars)
-    levels.push(draw_bars(pieces, thickness, precision))
+    levels.push(draw_bars(pieces, window.least_bar, precision))
   }
 
   "<g fill='none' stroke-linejoin='round'>\n{levels}</g>\n"

@@ -164,9 +164,9 @@ pub fn design(opening: Arch, sizes: Sizes, style: Style) -> Window {
     }
   }
 
-  frame_bar = sizes.bar / taper
+  frame_bar = sizes.frame_bar()
   frame = Piece { outline: :arch(opening.inset(-frame_bar / 2.0)), level: 0, bar: frame_bar }
   pieces: List<Piece> = [frame] + subdivide(:arch(opening), 1, sizes, style)
   if not are_circles_seated(pieces) { panic("a circle is loose, or crosses an arc") }
-  Window { opening, pieces, min_bar: sizes.min_bar }
+  Window { opening, pieces, least_bar: sizes.least_bar(pieces) }
 }
