@@ -2,6 +2,7 @@
 import ./division { Part, Spot }
 import ./geometry { Point, mirror }
 import ./glass { Glass, glass_of }
+import ./nest { Nest }
 import ./pane
 import ./patch { Patch, Placed, Side, mirror_image }
 import ./piece { Piece, Place, Window }
@@ -104,22 +105,18 @@ fn put(holes: [Hole], spot: Spot) -> List<Hole> {
   })
 }
 
-// `pieces` are an opening and the tracery in it. The holes are in that opening's own coordinates.
-fn holes_in(pieces: [Piece], cutter: F64) -> List<Hole> {
+// The holes are in the coordinates of the nest's own opening.
+fn holes_in(nest: Nest, cutter: F64) -> List<Hole> {
   claim all_hold(result, cutter)
 
-  rim = pieces.get(1) else return cut_pane(pieces[0], cutter)
-  var holes = List<Hole>(), parts = List<Part>(), start = 2
-  for end in 3..=pieces.size {
+  rim = nest.rim() else return cut_pane(nest.opening(), cutter)
+  var holes = List<Hole>(), parts = List<Part>()
+  for inner in nest.parts() {
     invariant all_hold(holes, cutter)
 
-    if end < pieces.size and pieces[end].level > rim.level { continue }
-    if spot_in(rim, pieces[start]) is some(spot) {
-      parts.push(Part { outline: pieces[start].outline, spot })
-      holes += put(holes_in(pieces[start..end], cutter), spot)
-    }
-
-    start = end
+    spot = spot_in(rim, inner.opening()) else continue
+    parts.push(Part { outline: inner.opening().outline, spot })
+    holes += put(holes_in(inner, cutter), spot)
   }
 
   holes + cut_scraps(rim, parts, cutter)
@@ -129,7 +126,8 @@ fn holes_in(pieces: [Piece], cutter: F64) -> List<Hole> {
 pub fn holes_of(window: Window, cutter: F64) -> List<Hole> {
   claim all_hold(result, cutter)
 
-  if window.pieces.size > 1 { return holes_in(window.pieces, cutter) }
+  whole = Nest(window)
+  if whole.is_subdivided() { return holes_in(whole, cutter) }
 
   // Measuring in from the frame's centre line would lose digits, if the frame dwarfs its opening.
   cut_pane(Piece { ..window.frame(), outline: :arch(window.opening), bar: 0.0 }, cutter)
@@ -138,5 +136,5 @@ pub fn holes_of(window: Window, cutter: F64) -> List<Hole> {
 // Whether the window has no hole. A subdivided one has main panes, which every cutter that's
 // accepted fits, so its holes needn't be found twice.
 pub fn stays_solid(window: Window, cutter: F64) -> Bool {
-  window.pieces.size == 1 and holes_of(window, cutter).is_empty()
+  not Nest(window).is_subdivided() and holes_of(window, cutter).is_empty()
 }

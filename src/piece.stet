@@ -90,7 +90,7 @@ pub fn Piece.inverted(self) -> Piece {
 // Carries the piece along with the origin, as that moves to `place`.
 pub fn Piece.moved(self, place: Place) -> Piece { Piece { ..self, place: @place.moved(place) } }
 
-// The pieces are placed relative to the opening's origin. Each comes after the one that it's in.
+// The pieces are placed relative to the opening's origin. Their order is that of a `Nest`.
 pub data Window { opening: Arch, pieces: List<Piece>, least_bar: LeastBar }
 
 // The piece that goes around all the others.

@@ -2,6 +2,7 @@
 import markup
 import ./glass
 import ./least_bar { LeastBar }
+import ./nest { Nest }
 import ./path { path_data }
 import ./piece { Piece, Window }
 import ./precision { Precision, five_digits }
@@ -68,7 +69,7 @@ pub fn draw_shapes(window: Window, precision: Precision) -> Html {
 // The first of those shapes: the frame's glass, the rim's and one light's, which is nearly always
 // enough to tell a window from the others.
 pub fn draw_start(window: Window, precision: Precision) -> Html {
-  draw_glass(window.pieces.first_items(3), precision)
+  draw_glass(Nest(window).through_first_part(), precision)
 }
 
 fn draw_window(window: Window, transform: Str, precision: Precision) -> Html {

@@ -116,7 +116,8 @@ fn put(pieces: [Piece], spot: Spot) -> List<Piece> {
   }
 }
 
-// Returns all the tracery in an opening. `level` and `sizes` are those of its thickest bars.
+// Returns all the tracery in an opening, in the order that a `Nest` reads. `level` and `sizes` are
+// those of its thickest bars.
 fn subdivide(opening: Outline, level: Size, sizes: Sizes, style: Style) -> List<Piece> {
   claim is_symmetric(result)
   claim has_useful_panes(result, sizes.min_pane)
