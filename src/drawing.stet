@@ -17,7 +17,7 @@ const line_height = 1.2
 const digit_middle = 0.35
 
 // The outside of the frame and the sill.
-fn edge_of(window: Window) -> List<Side> {
+fn outer_edge(window: Window) -> List<Side> {
   bar = window.frame().bar
   (jamb, end) = (window.opening.half_width + bar, sill_width(window) / 2.0)
   sill = -window.opening.legs
@@ -46,7 +46,7 @@ fn draw_number(number: Int, hole: Hole, precision: Precision) -> Html {
   "<text x='{x}' y='{y}' font-size='{precision.text(size)}'>{digits}</text>\n"
 }
 
-fn thinnest_bar(windows: [Window]) -> F64 {
+fn thinnest_bar_in_row(windows: [Window]) -> F64 {
   var thinnest = F64.infinity()
   for window in windows {
     for piece in window.pieces { thinnest = min(thinnest, piece.bar) }
@@ -63,7 +63,7 @@ fn line_width(bar: F64, scale: Scale) -> Text {
 // `layout` is the picture's precision. The outlines need more, for thinner bars and small scraps.
 pub fn draw_row(windows: [Window], layout: Precision, cutting: Cutting) -> Text {
   sheet = Sheet(windows, layout)
-  bar = thinnest_bar(windows)
+  bar = thinnest_bar_in_row(windows)
   precision = Precision.to_show(min(bar, cutting.cutter))
   line = line_width(bar, cutting.scale)
   var parts = List<Html>(), numbers = List<Html>()
@@ -79,7 +79,7 @@ pub fn draw_row(windows: [Window], layout: Precision, cutting: Cutting) -> Text 
     transform = sheet.transforms[at]
     parts.push("""
       <g class='window' transform='{transform}' fill='none' stroke='#000000' stroke-width='{line}' stroke-linejoin='round'>
-      {paths}<path class='edge' d='{outline_data(edge_of(window), origin, precision)}'/>
+      {paths}<path class='edge' d='{outline_data(outer_edge(window), origin, precision)}'/>
       </g>
 
       """)

@@ -81,7 +81,7 @@ fn cut_scraps(rim: Piece, parts: [Part], cutter: F64) -> List<Hole> {
 }
 
 // Where a part stands in its rim, or none if that's in the left half.
-fn spot_in(rim: Piece, part: Piece) -> Spot? {
+fn spot_in_rim(rim: Piece, part: Piece) -> Spot? {
   at = rim.place.local_direction(part.place.at - rim.place.at)
   up = rim.place.local_direction(part.place.up)
 
@@ -114,7 +114,7 @@ fn holes_in(nest: Nest, cutter: F64) -> List<Hole> {
   for inner in nest.parts() {
     invariant all_hold(holes, cutter)
 
-    spot = spot_in(rim, inner.opening()) else continue
+    spot = spot_in_rim(rim, inner.opening()) else continue
     parts.push(Part { outline: inner.opening().outline, spot })
     holes += put(holes_in(inner, cutter), spot)
   }

@@ -33,7 +33,7 @@ fn cusped_head(arch: Arch, half_bar: F64) -> List<Side> {
 }
 
 // Turns what's at the top of a foil clockwise, by `steps` from a lobe to a cusp or on to a lobe.
-pub fn spot_in(foil: Foil, steps: Int) -> Spot {
+pub fn spot_around_foil(foil: Foil, steps: Int) -> Spot {
   if steps == 0 { return :centred(0.0) }
   if steps == foil.lobes { return :hanging(0.0) }
   :paired(Place { ..origin, up: direction(pi / 2.0 - foil.half_turn() * F64(steps)) })
@@ -89,7 +89,7 @@ fn foil_patches(foil: Foil, half_bar: F64, pane: F64) -> List<Placed> {
   lobe = Frozen.of(Patch { sides: with_left_half(right), disc: in_lobe })
   var patches = List.filled_by(foil.lobes / 2 + 1, index => Placed {
     patch: lobe,
-    spot: spot_in(foil, 2 * index),
+    spot: spot_around_foil(foil, 2 * index),
   })
 
   if in_middle.diameter > 0.0 {

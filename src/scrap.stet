@@ -2,15 +2,15 @@
 import math { pi }
 import ./foil { Foil, head_lobe_radius }
 import ./geometry { Arc, Arch, Circle, angle_of, direction, point }
-import ./pane { spot_in }
+import ./pane { spot_around_foil }
 import ./patch { Disc, Patch, Placed, Side, with_left_half }
 import ./piece { Place, origin }
 
 // Scraps end where two bars that touch begin to overlap, and rounding would hide the overlap of a
 // bar that's thinner than this share of the opening's radius. Such a bar counts as this thick.
-const thinnest_bar = 2e-11
+const least_share_of_radius = 2e-11
 
-pub fn half_of(bar: F64, radius: F64) -> F64 { max(bar, thinnest_bar * radius) / 2.0 }
+pub fn half_of(bar: F64, radius: F64) -> F64 { max(bar, least_share_of_radius * radius) / 2.0 }
 
 // The scrap behind a cusp that points down the y axis, or none if the bars cover it. Two lobes
 // touch the circle of this radius from inside, at `half_turn` on each side of the axis.
@@ -41,7 +41,7 @@ pub fn around_foil(foil: Foil, bar: F64) -> List<Placed> {
   patch = behind_cusp(foil.radius, foil.lobe_radius(), foil.half_turn(), bar) else return []
   List.filled_by((foil.lobes + 1) / 2, index => Placed {
     patch,
-    spot: spot_in(foil, 2 * index + 1),
+    spot: spot_around_foil(foil, 2 * index + 1),
   })
 }
 

@@ -129,7 +129,8 @@ fn join_into_loops(sides: [Side]) -> List<List<Side>> {
   loops
 }
 
-fn edge_of(side: Side) -> Edge {
+// The side, as something that a disc may rest against.
+fn support_along(side: Side) -> Edge {
   match side {
     :line(from, _) => if from.x == 0.0 { :axis } else { :jamb(from.x) }
     :inside(arc) => :inside(arc)
@@ -139,7 +140,7 @@ fn edge_of(side: Side) -> Edge {
 
 // The largest disc in a scrap touches three of its sides, or two and their mirror images.
 fn proposed_centres(sides: [Side]) -> List<Point> {
-  edges = sides.map(edge_of)
+  edges = sides.map(support_along)
   var circles = List<Circle>()
   for i in 0..edges.size {
     for j in i + 1..edges.size {
@@ -161,8 +162,9 @@ fn Stonework.largest_disc(self, sides: [Side]) -> Disc? {
     room = @room(centre)
 
     // A centre that's in another scrap has a whole bar between it and these sides.
-    is_here =
-      sides.any(side => not (edge_of(side) is :axis) and side.distance(centre) < room + @half_bar)
+    is_here = sides.any(
+      side => not (support_along(side) is :axis) and side.distance(centre) < room + @half_bar
+    )
     if room > 0.0 and is_here { Disc { centre, diameter: 2.0 * room } } else { none }
   })
 
@@ -171,7 +173,7 @@ fn Stonework.largest_disc(self, sides: [Side]) -> Disc? {
 
 fn Stonework.scrap(self, sides: [Side]) -> Placed? {
   disc = try @largest_disc(sides)
-  on_axis = sides.find_where(side => edge_of(side) is :axis)
+  on_axis = sides.find_where(side => support_along(side) is :axis)
     else return Patch { sides, disc }.placed(:paired(origin))
 
   right = sides[on_axis + 1..] + sides[..on_axis]
