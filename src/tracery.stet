@@ -52,6 +52,17 @@ spec fn has_thinner_bars_at_each_level(pieces: [Piece]) -> Bool {
   }
 }
 
+spec fn has_no_bar_under(pieces: [Piece], min_bar: F64) -> Bool {
+  every piece in pieces { piece.bar >= least_reaching(min_bar) }
+}
+
+// The frame's thickness follows from the main bars' alone, so `min_bar` never changes it.
+spec fn has_frame_a_level_above(pieces: [Piece], main_bar: F64) -> Bool {
+  every piece in pieces {
+    if piece.level == 0 { piece.bar == main_bar / taper }
+  }
+}
+
 // Whether `bar` is what's left of `thickest` after it has tapered for this many levels. One that
 // would be thinner than `min_bar` is that thick, and no level follows it.
 spec fn is_tapered(bar: F64, thickest: F64, min_bar: F64, levels: Int) -> Bool {
@@ -66,6 +77,15 @@ spec fn is_tapered(bar: F64, thickest: F64, min_bar: F64, levels: Int) -> Bool {
     } else {
       levels == 1 and bar == min_bar and 1e-50 <= bar < thickest
     }
+}
+
+// The main bars, at level 1, are `sizes.bar` thick, and each further level has tapered once more.
+spec fn has_tapered_bars(pieces: [Piece], sizes: Sizes) -> Bool {
+  every piece in pieces {
+    if piece.level > 0 {
+      is_tapered(piece.bar, sizes.bar, sizes.min_bar, piece.level - 1)
+    }
+  }
 }
 
 // `sizes` are those of `level`, and no piece is above that.
@@ -152,18 +172,9 @@ pub fn design(opening: Arch, sizes: Sizes, style: Style) -> Window {
   claim is_symmetric(result.pieces)
   claim has_useful_panes(result.pieces, sizes.min_pane)
   claim has_thinner_bars_at_each_level(result.pieces)
-  claim every piece in result.pieces {
-    if piece.level == 1 { piece.bar == sizes.bar }
-  }
-
-  claim every piece in result.pieces { piece.bar >= least_reaching(sizes.min_bar) }
-  claim every piece in result.pieces {
-    if piece.level == 0 {
-      piece.bar == sizes.bar / taper
-    } else {
-      is_tapered(piece.bar, sizes.bar, sizes.min_bar, piece.level - 1)
-    }
-  }
+  claim has_no_bar_under(result.pieces, sizes.min_bar)
+  claim has_frame_a_level_above(result.pieces, sizes.bar)
+  claim has_tapered_bars(result.pieces, sizes)
 
   frame_bar = sizes.frame_bar()
   frame = Piece { outline: :arch(opening.inset(-frame_bar / 2.0)), level: 0, bar: frame_bar }
