@@ -69,8 +69,8 @@ test "a list that can't be saved is reported" with scenarios {
   })
 }
 
-// The drawing of each window, without its position in the row.
-fn drawings(arguments: Str) -> List<Text> {
+// The shapes of each window in the picture, without its position in the row.
+fn pictured_windows(arguments: Str) -> List<Text> {
   picture = run_command(arguments).stdout
   windows = picture.split_text("<g class='window'").list()
   windows[1..].map(window => (window.cut('\n').1 else "").trim_suffix("</svg>\n"))
@@ -81,11 +81,11 @@ test "equal openings get different windows, and the same command draws the same 
   with_tool(() => {
     opening = each("240x520", "240x208", "240x120:0")
     command = "--pane 20 --bar 6" + " {opening}".repeat(8)
-    row = drawings(command)
+    row = pictured_windows(command)
     expect Set.of(row).size == 8
-    expect drawings(command) == row
-    expect drawings("{command} --seed 2") != row
-    expect drawings("{command} 100x300")[..8] == row
+    expect pictured_windows(command) == row
+    expect pictured_windows("{command} --seed 2") != row
+    expect pictured_windows("{command} 100x300")[..8] == row
   })
 }
 
@@ -137,7 +137,7 @@ test "a change of unit changes neither what's accepted nor what's drawn" (a: u8,
 test "a window isn't left without lights where its equals have room for them" with scenarios {
   with_tool(() => {
     (opening, pane) = each(("240x520:0", 112), ("240x160:0", 80), ("240x208", 84))
-    row = drawings("--pane {pane} --bar 6" + " {opening}".repeat(12))
+    row = pictured_windows("--pane {pane} --bar 6" + " {opening}".repeat(12))
     expect row.all(window => window.contains("url(#emerald)"))
     expect Set.of(row).size == 12
   })
@@ -201,12 +201,14 @@ test "a refusal names its option, and nothing is saved" with scenarios {
   })
 }
 
-fn check_list(arguments: Str, lines: Str) {
-  expected = "window,hole,glass,x,top,width,height\n{lines}\n"
+// The list has these lines below its heading, whether it's printed or saved.
+fn check_list(arguments: Str, lines: Str, warnings: Str = "") {
+  heading = "window,hole,glass,x,top,width,height\n"
+  list = if lines.is_empty() { heading } else { "{heading}{lines}\n" }
   with_tool(() => {
-    expect run_command("--list {arguments}") == CommandResult { stdout: expected }
-    expect run_command("--list {arguments} -o gels.csv") == CommandResult {}
-    expect read_file("gels.csv") == expected
+    expect run_command("--list {arguments}") == CommandResult { stdout: list, stderr: warnings }
+    expect run_command("--list {arguments} -o gels.csv") == CommandResult { stderr: warnings }
+    expect read_file("gels.csv") == list
   })
 }
 
@@ -599,10 +601,9 @@ fn solid(window: Int) -> Text {
 }
 
 test "a window that's cut with no hole is warned of" with scenarios {
+  command = "--unit mm --bar 30 --pane 500 --cutter 500 450x1800:2"
+  check_list(command, "", warnings: solid(1))
   with_tool(() => {
-    command = "--unit mm --bar 30 --pane 500 --cutter 500 450x1800:2"
-    expect run_command("--list {command}")
-      == CommandResult { stdout: "window,hole,glass,x,top,width,height\n", stderr: solid(1) }
     expect run_command("--cut {command} -o cut.svg") == CommandResult { stderr: solid(1) }
     expect (read_file("cut.svg") else "").ends_with("</svg>\n")
   })
@@ -619,28 +620,25 @@ test "a solid window keeps its place in the cutting drawing, and is warned of" w
 }
 
 test "an opening in the wrong unit doesn't drop out of the list unnoticed" with scenarios {
-  lines = """
-    window,hole,glass,x,top,width,height
-    1,1,ruby,0.0,2076.8,229.1,81.2
-    1,2,emerald,0.0,1974.4,638.6,638.6
-    1,3,ruby,-341.9,1666.6,176.2,455.6
-    1,4,ruby,341.9,1666.6,176.2,455.6
-    1,5,sapphire,-225.0,1357.2,386.0,1357.2
-    1,6,sapphire,225.0,1357.2,386.0,1357.2
-    1,7,ruby,0.0,1304.8,160.2,144.9
-    3,1,emerald,0.0,2017.1,472.9,472.9
-    3,2,ruby,-329.8,1821.7,182.6,376.1
-    3,3,ruby,329.8,1821.7,182.6,376.1
-    3,4,sapphire,-225.0,1587.9,386.0,1587.9
-    3,5,sapphire,225.0,1587.9,386.0,1587.9
-    3,6,ruby,0.0,1513.2,140.2,140.5
-
+  check_list(
+    "--unit mm --bar 40 --pane 380 --seed 5 900x2100 0.9x2.1 900x2100",
     """
-
-  with_tool(() => {
-    expect run_command("--list --unit mm --bar 40 --pane 380 --seed 5 900x2100 0.9x2.1 900x2100")
-      == CommandResult { stdout: lines, stderr: solid(2) }
-  })
+      1,1,ruby,0.0,2076.8,229.1,81.2
+      1,2,emerald,0.0,1974.4,638.6,638.6
+      1,3,ruby,-341.9,1666.6,176.2,455.6
+      1,4,ruby,341.9,1666.6,176.2,455.6
+      1,5,sapphire,-225.0,1357.2,386.0,1357.2
+      1,6,sapphire,225.0,1357.2,386.0,1357.2
+      1,7,ruby,0.0,1304.8,160.2,144.9
+      3,1,emerald,0.0,2017.1,472.9,472.9
+      3,2,ruby,-329.8,1821.7,182.6,376.1
+      3,3,ruby,329.8,1821.7,182.6,376.1
+      3,4,sapphire,-225.0,1587.9,386.0,1587.9
+      3,5,sapphire,225.0,1587.9,386.0,1587.9
+      3,6,ruby,0.0,1513.2,140.2,140.5
+      """,
+    warnings: solid(2),
+  )
 }
 
 fn repeated(window: Int, earliest: Int) -> Text {
@@ -649,37 +647,36 @@ fn repeated(window: Int, earliest: Int) -> Text {
 
 test "equal openings whose lights only just fit keep their design, and are warned of"
     with scenarios {
-  lines = """
-    window,hole,glass,x,top,width,height
-    1,1,emerald,0.0,485.1,242.9,242.9
-    1,2,sapphire,-150.0,200.0,200.0,200.0
-    1,3,sapphire,150.0,200.0,200.0,200.0
-    2,1,emerald,0.0,485.1,242.9,242.9
-    2,2,sapphire,-150.0,200.0,200.0,200.0
-    2,3,sapphire,150.0,200.0,200.0,200.0
-    3,1,emerald,0.0,485.1,242.9,242.9
-    3,2,sapphire,-150.0,200.0,200.0,200.0
-    3,3,sapphire,150.0,200.0,200.0,200.0
-
+  check_list(
+    "--unit mm --cutter 100 --bar 100 --pane 160 600x600:1.5 600x600:1.5 600x600:1.5",
     """
+      1,1,emerald,0.0,485.1,242.9,242.9
+      1,2,sapphire,-150.0,200.0,200.0,200.0
+      1,3,sapphire,150.0,200.0,200.0,200.0
+      2,1,emerald,0.0,485.1,242.9,242.9
+      2,2,sapphire,-150.0,200.0,200.0,200.0
+      2,3,sapphire,150.0,200.0,200.0,200.0
+      3,1,emerald,0.0,485.1,242.9,242.9
+      3,2,sapphire,-150.0,200.0,200.0,200.0
+      3,3,sapphire,150.0,200.0,200.0,200.0
+      """,
+    warnings: repeated(2, 1) + repeated(3, 1),
+  )
+}
 
+test "the picture warns of equal openings whose lights only just fit" with scenarios {
   with_tool(() => {
-    command = "--bar 100 --pane 160 600x600:1.5 600x600:1.5 600x600:1.5"
-    expect run_command("--list --unit mm --cutter 100 {command}")
-      == CommandResult { stdout: lines, stderr: repeated(2, 1) + repeated(3, 1) }
     expect run_command("--bar 80 --pane 745 --seed 7 1800x2000:1.5 1800x2000:1.5").stderr
       == repeated(2, 1)
   })
 }
 
 test "a window that's both solid and identical gets both warnings, in that order" with scenarios {
-  with_tool(() => {
-    expect run_command("--list --unit cm --cutter 50 --bar 3 --pane 50 45x180:2 45x180:2")
-      == CommandResult {
-        stdout: "window,hole,glass,x,top,width,height\n",
-        stderr: solid(1) + solid(2) + repeated(2, 1),
-      }
-  })
+  check_list(
+    "--unit cm --cutter 50 --bar 3 --pane 50 45x180:2 45x180:2",
+    "",
+    warnings: solid(1) + solid(2) + repeated(2, 1),
+  )
 }
 
 test "identical windows needn't have lights, or be neighbours" with scenarios {
@@ -716,7 +713,7 @@ test "the warnings are exactly those that the output calls for" (row: SampleRow,
     listed = run_command("--list --unit mm {cutter} {command}")
     drawn = run_command("--cut --unit mm {cutter} {command}")
     outlines = drawn.stdout.split_text("<g class='window'").list()
-    shapes = drawings(command)
+    shapes = pictured_windows(command)
     var when_cut = "", when_pictured = ""
     for window in 1..=row.size {
       has_hole = listed.stdout.contains("\n{window},")
