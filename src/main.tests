@@ -1,208 +1,21 @@
-// These tests run the real main on a simulated machine.
+// These tests run the real main on a simulated machine. Those in command/ share their helpers.
 import server/scenarios { CommandResult, read_file, run_command }
 
-fn with_tool(scene: fn()) { scenarios.run(main, autostart: false, scene) }
+pub fn with_tool(scene: fn()) { scenarios.run(main, autostart: false, scene) }
 
-fn refusal(message: Str) -> CommandResult {
+pub fn refusal(message: Str) -> CommandResult {
   CommandResult { exit_code: 2, stderr: "tracery: {message}\n" }
 }
 
-test "it prints a window for each opening, or saves the same picture" with scenarios {
-  with_tool(() => {
-    printed = run_command("--pane 9 --bar 6 240x520 180x400:2")
-    expect printed.exit_code == 0 and printed.stdout.starts_with("<svg ")
-    expect printed.stdout.count("class='window'") == 2
-    expect run_command("--pane 9 --bar 6 240x520 180x400:2 -o row.svg") == CommandResult {}
-    expect read_file("row.svg") == printed.stdout
-  })
-}
-
-test "a bad opening is named, and nothing is saved" with scenarios {
-  with_tool(() => {
-    expect run_command("--pane 9 --bar 6 240x520 4x3:1.5 -o row.svg")
-      == refusal("opening 4x3:1.5: it's too low for its arch, which alone is 4 high")
-    expect run_command("--pane 9 --bar 6 240x520:12")
-      == refusal("opening 240x520:12: the pointedness has to be from 0 to 10")
-    expect read_file("row.svg") is none
-  })
-}
-
-test "a missing or impossible option is refused" with scenarios {
-  with_tool(() => {
-    run = run_command(
-      each(
-        "--pane 9 240x520",
-        "--bar 6 240x520",
-        "--pane 0 --bar 6 240x520",
-        "--pane 9 --bar 6",
-        "--pane 9 --bar 0 240x520",
-        "--pane 9 --bar nan 240x520",
-      )
-    )
-    expect run.exit_code == 2 and run.stdout == ""
-  })
-}
-
-test "a refusal says what's wrong, and nothing is printed" with scenarios {
-  with_tool(() => {
-    expect run_command("--bar 40 --pane 380 900x2100 900x700") == refusal(
-      "opening 900x700: it's too low for its arch, which alone is 779.4228634059948 high"
-    )
-    expect run_command("--cut --list --unit mm --bar 40 --pane 380 900x2100")
-      == refusal("--cut and --list can't be used together")
-  })
-}
-
-test "a picture that can't be saved is reported" with scenarios {
-  with_tool(() => {
-    run = run_command("--pane 9 --bar 6 240x520 -o missing/row.svg")
-    expect run.exit_code == 1 and run.stderr.contains("couldn't write the picture")
-  })
-}
-
-test "a list that can't be saved is reported" with scenarios {
-  with_tool(() => {
-    run = run_command("--list --unit mm --bar 40 --pane 380 900x2100 -o missing/gels.csv")
-    expect run.exit_code == 1
-      and run.stdout == ""
-      and run.stderr.contains("couldn't write the list")
-  })
-}
-
 // The shapes of each window in the picture, without its position in the row.
-fn pictured_windows(arguments: Str) -> List<Text> {
+pub fn pictured_windows(arguments: Str) -> List<Text> {
   picture = run_command(arguments).stdout
   windows = picture.split_text("<g class='window'").list()
   windows[1..].map(window => (window.cut('\n').1 else "").trim_suffix("</svg>\n"))
 }
 
-test "equal openings get different windows, and the same command draws the same row"
-    with scenarios {
-  with_tool(() => {
-    opening = each("240x520", "240x208", "240x120:0")
-    command = "--pane 20 --bar 6" + " {opening}".repeat(8)
-    row = pictured_windows(command)
-    expect Set.of(row).size == 8
-    expect pictured_windows(command) == row
-    expect pictured_windows("{command} --seed 2") != row
-    expect pictured_windows("{command} 100x300")[..8] == row
-  })
-}
-
-test "a pane is refused if more than a thousand would fit across" with scenarios {
-  with_tool(() => {
-    expect run_command("--pane 0.25 --bar 100 250x500").exit_code == 0
-    expect run_command("--pane 0.25 --bar 100 251x500")
-      == refusal("opening 251x500: it's more than 1000 times as wide as the smallest pane")
-  })
-}
-
-test "lengths that are exactly at a limit meet it" with scenarios {
-  with_tool(() => {
-    // This arch alone is 0.3 high, and the next opening is a thousand panes wide.
-    expect run_command("--pane 0.1 --bar 0.01 0.2x0.3:4").stderr == ""
-    expect run_command("--pane 0.0049 --bar 2 4.9x9.8").stderr == ""
-
-    // Two lights leave panes of 0.2, and the circle's is larger.
-    expect run_command("--pane 0.2 --bar 0.1 0.6x1.2").stdout.contains("url(#emerald)")
-  })
-}
-
-// What a command makes of whole lengths, when they're given in a unit that's 10^places larger.
-fn outcome(lengths: [Int; 4], pointedness: F64, places: Int) -> (Int, Int) {
-  [width, height, bar, pane] = lengths
-  unit = "e-{places}"
-  run = run_command(
-    "--bar {bar}{unit} --pane {pane}{unit} {width}{unit}x{height}{unit}:{pointedness}"
-  )
-
-  (run.exit_code, run.stdout.count("<path"))
-}
-
-test "a change of unit changes neither what's accepted nor what's drawn" (a: u8, b: u8)
-    with scenarios {
-  (bar, pane) = (10 + 10 * Int(a), 10 + 10 * Int(b))
-
-  // Each of these puts some length exactly at a limit.
-  width = each(pane + bar, 2 * (pane + bar), 3 * (pane + bar), 1000 * pane)
-  (pointedness, tenths_high) = each((0.22, 6), (4.0, 15), (1.0, 30))
-  lengths = [width, width * tenths_high / 10, if width == 1000 * pane { width } else { bar }, pane]
-  with_tool(() => {
-    whole = outcome(lengths, pointedness, 0)
-    expect whole.0 == 0
-    for places in 2..=4 { expect outcome(lengths, pointedness, places) == whole }
-  })
-}
-
-test "a window isn't left without lights where its equals have room for them" with scenarios {
-  with_tool(() => {
-    (opening, pane) = each(("240x520:0", 112), ("240x160:0", 80), ("240x208", 84))
-    row = pictured_windows("--pane {pane} --bar 6" + " {opening}".repeat(12))
-    expect row.all(window => window.contains("url(#emerald)"))
-    expect Set.of(row).size == 12
-  })
-}
-
-test "with a unit, the picture states its size as cut, and is otherwise the same" with scenarios {
-  (options, size) = each(
-    ("--unit mm", "width='334.8mm' height='603.5mm'"),
-    ("--unit cm --scale 1", "width='3348mm' height='6035mm'"),
-    ("--unit m --scale 1000", "width='334.8mm' height='603.5mm'"),
-    ("--unit in --scale 2.5", "width='133.92in' height='241.4in'"),
-    ("--unit ft --scale 24", "width='167.4in' height='301.75in'"),
-  )
-
-  with_tool(() => {
-    plain = run_command("--pane 30 --bar 6 240x518.7:0").stdout
-    expect plain.starts_with(
-      "<svg xmlns='http://www.w3.org/2000/svg' viewBox='0 -561.1 334.8 603.5'>\n"
-    )
-    expect run_command("--pane 30 --bar 6 240x518.7:0 {options}").stdout
-      == plain.replace("603.5'>", "603.5' {size}>")
-  })
-}
-
-test "a refusal names its option, and nothing is saved" with scenarios {
-  (options, name) = each(
-    ("--scale 1", "--scale"),
-    ("--scale 25", "--unit"),
-    ("--unit yd", "--unit"),
-    ("--unit inch", "--unit"),
-    ("--unit mm --scale 0.99", "--scale"),
-    ("--unit mm --scale 1001", "--scale"),
-    ("--unit mm --scale nan", "--scale"),
-    ("--cut", "--cut"),
-    ("--cut", "--unit"),
-    ("--cut --list --unit mm", "--cut"),
-    ("--cut --list --unit mm", "--list"),
-    ("--cut --unit mm --scale 25 --cutter 16", "--cutter"),
-    ("--list", "--list"),
-    ("--list", "--unit"),
-    ("--cutter 6", "--cutter"),
-    ("--unit mm --cutter 6", "--cutter"),
-    ("--list --unit mm --cutter 0.0000009", "--cutter"),
-    ("--list --unit mm --cutter 2e9", "--cutter"),
-    ("--list --unit mm --cutter 380.00001", "--cutter"),
-    ("--list --unit mm --scale 25 --cutter 16", "--cutter"),
-    ("--min-bar 41", "--min-bar"),
-    ("--min-bar 40.0000001", "--min-bar"),
-    ("--min-bar 41 --cut --unit mm --scale 25", "--min-bar"),
-    ("--min-bar 0", "--min-bar"),
-    ("--min-bar -1", "--min-bar"),
-    ("--min-bar 0.0000009", "--min-bar"),
-    ("--min-bar 2e9", "--min-bar"),
-    ("--min-bar nan", "--min-bar"),
-  )
-
-  with_tool(() => {
-    run = run_command("--bar 40 --pane 380 900x2100 -o saved {options}")
-    expect run.exit_code == 2 and run.stdout == "" and run.stderr.contains(name)
-    expect read_file("saved") is none
-  })
-}
-
 // The list has these lines below its heading, whether it's printed or saved.
-fn check_list(arguments: Str, lines: Str, warnings: Str = "") {
+pub fn check_list(arguments: Str, lines: Str, warnings: Str = "") {
   heading = "window,hole,glass,x,top,width,height\n"
   list = if lines.is_empty() { heading } else { "{heading}{lines}\n" }
   with_tool(() => {
@@ -311,26 +124,6 @@ test "centimetres are listed in millimetres, and each petal of a rose has its li
       1,30,sapphire,448.5,694.7,232.4,694.7
       1,31,sapphire,751.5,694.7,232.4,694.7
       1,32,sapphire,1018.5,694.7,232.4,694.7
-      """,
-  )
-}
-
-test "a model is listed at its own size" with scenarios {
-  check_list(
-    "--unit m --scale {each("25", "1:25")} --bar 0.06 --pane 0.3 --seed 17 1.2x3",
-    """
-      1,1,ruby,0.0,118.6,5.8,1.9
-      1,2,violet,0.0,113.9,25.4,23.7
-      1,3,sapphire,-9.8,112.5,7.8,13.5
-      1,4,sapphire,9.8,112.5,7.8,13.5
-      1,5,ruby,-16.5,101.4,12.5,32.3
-      1,6,ruby,16.5,101.4,12.5,32.3
-      1,7,sapphire,0.0,92.4,15.6,6.0
-      1,8,emerald,-8.0,84.7,13.6,13.6
-      1,9,emerald,8.0,84.7,13.6,13.6
-      1,10,sapphire,-16.0,71.4,12.2,71.4
-      1,11,sapphire,0.0,71.4,12.2,71.4
-      1,12,sapphire,16.0,71.4,12.2,71.4
       """,
   )
 }
@@ -728,53 +521,5 @@ test "the warnings are exactly those that the output calls for" (row: SampleRow,
     expect listed.exit_code == 0 and listed.stderr == when_cut
     expect drawn.exit_code == 0 and drawn.stderr == when_cut
     expect run_command("{command} -o row.svg") == CommandResult { stderr: when_pictured }
-  })
-}
-
-test "a scale can be written as 1:N, whole or not" with scenarios {
-  check_list(
-    "--unit mm --scale 1:12.5 --cutter 6 --bar 40 --pane 380 --seed 5 900x2100",
-    """
-      1,1,emerald,0.0,157.9,51.1,51.1
-      1,2,ruby,-27.4,133.3,14.1,36.4
-      1,3,ruby,27.4,133.3,14.1,36.4
-      1,4,sapphire,-18.0,108.6,30.9,108.6
-      1,5,sapphire,18.0,108.6,30.9,108.6
-      1,6,ruby,0.0,104.4,12.8,11.6
-      """,
-  )
-}
-
-const bad_scale = "--scale has to be N or 1:N, with N from 1 to 1000"
-
-test "what isn't a scale is refused with the range, and nothing is saved" with scenarios {
-  given = each("2:25", "1:", "1:0.5", "abc", "0.5", "1:1001", "1:1:25", ":25", "1:nan", "-x", "''")
-  unit = each("--unit mm", "")
-  with_tool(() => {
-    expect run_command("{unit} --scale {given} --bar 40 --pane 380 900x2100 -o saved")
-      == refusal(bad_scale)
-    expect read_file("saved") is none
-  })
-}
-
-// Thousandths, from below the range of scales to above it.
-type Thousandths = Int where -2000 <= it <= 1_002_000
-
-test "1:N does just what N does, and any other ratio is refused" (drawn: Thousandths, first: u8)
-    with scenarios {
-  thousandths = each(drawn, 999, 1000, 1_000_000, 1_000_001)
-  number = each("{F64(thousandths) / 1000.0}", "{thousandths}e-3")
-  command = "{each("", "--cut", "--list")} --unit m --bar 0.04 --pane 0.38 0.9x2.1 --scale"
-  with_tool(() => {
-    plain = run_command("{command} {number}")
-    expect run_command("{command} 1:{number}") == plain
-    expect if 1000 <= thousandths <= 1_000_000 {
-      plain.exit_code == 0
-    } else {
-      plain == refusal(bad_scale)
-    }
-
-    expect run_command("{command} {first}:{number}")
-      == if first == 1 { plain } else { refusal(bad_scale) }
   })
 }
