@@ -1,11 +1,10 @@
+import ./helpers { equilateral }
 import ./opening { parse }
 import ./style
 
-const equilateral = Outline.arch(Arch { half_width: 120.0, offset: 120.0, legs: 300.0 })
-
 // The x of each light in the middle and the right half.
 fn light_positions(lights: Int, min_pane: F64) -> List<F64>? {
-  parts = try divide(equilateral, Motif { lights }, Sizes { bar: 10.0, min_pane })
+  parts = try divide(:arch(equilateral), Motif { lights }, Sizes { bar: 10.0, min_pane })
   parts.filter(part => part.outline is :arch(_)).map(part => match part.spot {
     :centred(_) | :hanging(_) => 0.0
     :paired(place) => place.at.x
@@ -21,7 +20,7 @@ test "an arch gets fewer lights, and then only cusps, as the smallest pane grows
 }
 
 test "two lights that spring level with their arch carry a circle as wide as each of them" {
-  parts = divide(equilateral, Motif { drop: 0.0 }, Sizes { bar: 10.0, min_pane: 50.0 })
+  parts = divide(:arch(equilateral), Motif { drop: 0.0 }, Sizes { bar: 10.0, min_pane: 50.0 })
     else panic("there's room")
   expect parts.size == 2
   expect parts[1].outline is :circle(radius) and radius.is_near(60.0, 1e-9)
@@ -51,8 +50,8 @@ test "a circle gets fewer lobes, and then none, as the smallest pane grows" {
 }
 
 test "a light gets no cusps if they would close its head" {
-  expect divide(equilateral, Motif {}, Sizes { bar: 50.0, min_pane: 100.0 }) is not none
-  expect divide(equilateral, Motif {}, Sizes { bar: 60.0, min_pane: 100.0 }) is none
+  expect divide(:arch(equilateral), Motif {}, Sizes { bar: 50.0, min_pane: 100.0 }) is not none
+  expect divide(:arch(equilateral), Motif {}, Sizes { bar: 60.0, min_pane: 100.0 }) is none
 }
 
 // The radius of every circle in a rose, counting both of each pair.
@@ -142,7 +141,8 @@ test "a circle rests on the tip of a light if the arcs beside it can't hold one"
 }
 
 test "three lights carry a pair of circles between their arcs, and not one on the middle tip" {
-  parts = divide(equilateral, Motif { lights: 3 }, Sizes { bar: 2.0, min_pane: 10.0 }) else []
+  parts =
+    divide(:arch(equilateral), Motif { lights: 3 }, Sizes { bar: 2.0, min_pane: 10.0 }) else []
   expect parts.first_where(part => part.outline is :circle(_))?.spot is some(:paired(_))
 }
 

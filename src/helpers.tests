@@ -1,6 +1,14 @@
-// Checks that the tests of several modules share.
-import ./geometry { Point }
+// Arches and checks that the tests of several modules share.
+import ./geometry { Arch, Point }
+import ./opening { Pointedness }
 import ./patch { Patch }
+
+pub const equilateral = Arch { half_width: 120.0, offset: 120.0, legs: 300.0 }
+
+// An arch as wide as that one, for a test that draws its shape at random.
+pub fn arch_of(pointedness: Pointedness, legs: u8) -> Arch {
+  Arch { half_width: 120.0, offset: 120.0 * pointedness, legs: F64(legs) }
+}
 
 // The patch is closed, and holds its disc. `room` is how far a point is from the stone, which has
 // to be zero all along the patch's sides.

@@ -1,5 +1,6 @@
 import ./division { Sizes }
 import ./geometry { Arch, point }
+import ./helpers { arch_of, equilateral }
 import ./opening { Pointedness }
 import ./style { Style }
 import ./tracery
@@ -26,7 +27,7 @@ test "the widest cutter still cuts every main pane, where the picture has it" (
   bar: u8,
   pane: u8,
 ) {
-  arch = Arch { half_width: 120.0, offset: 120.0 * pointedness, legs: F64(legs) }
+  arch = arch_of(pointedness, legs)
   sizes = Sizes { bar: 0.01 + F64(bar) / 8.0, min_pane: 8.0 + F64(pane) / 4.0 }
   window = tracery.design(arch, sizes, style)
   holes = both_halves(holes_of(window, sizes.min_pane))
@@ -48,8 +49,7 @@ test "an opening that isn't subdivided is one hole, if the cutter fits in it" {
 }
 
 test "a wider cutter leaves more of the scraps solid" {
-  arch = Arch { half_width: 120.0, offset: 120.0, legs: 300.0 }
-  window = tracery.design(arch, Sizes { bar: 6.0, min_pane: 110.0 }, Style {})
+  window = tracery.design(equilateral, Sizes { bar: 6.0, min_pane: 110.0 }, Style {})
 
   // Two lights and a circle have four scraps around them, and each light has two behind its cusps.
   (cutter, count) = each((1.0, 11), (110.0, 3))
@@ -76,7 +76,7 @@ test "with bars too thin to measure, the holes add up to the whole opening" (
   legs: u8,
   pane: u8,
 ) {
-  arch = Arch { half_width: 120.0, offset: 120.0 * pointedness, legs: F64(legs) }
+  arch = arch_of(pointedness, legs)
   window = tracery.design(arch, Sizes { bar: 1e-13, min_pane: 4.0 + F64(pane) / 4.0 }, style)
   holes = both_halves(holes_of(window, 1e-9))
   head = arch.radius().powi(2) * arch.sweep() - arch.offset * arch.rise()

@@ -1,11 +1,10 @@
 import ./division { Sizes }
-import ./geometry { Arch }
+import ./helpers { equilateral }
 import ./style { Style }
 import ./tracery
 
 fn window_with(min_pane: F64) -> Window {
-  arch = Arch { half_width: 120.0, offset: 120.0, legs: 300.0 }
-  tracery.design(arch, Sizes { bar: 6.0, min_pane }, Style {})
+  tracery.design(equilateral, Sizes { bar: 6.0, min_pane }, Style {})
 }
 
 // The nest's pieces, as they're found by walking it. Its opening has to be at `level`.

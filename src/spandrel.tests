@@ -1,5 +1,5 @@
 import ./division { Sizes }
-import ./helpers { check_patch }
+import ./helpers { arch_of, check_patch, equilateral }
 import ./opening { Pointedness }
 import ./search
 import ./style { Motif }
@@ -32,13 +32,11 @@ fn count_scraps(opening: Outline, parts: [Part], bar: F64) -> Int {
   between(opening, parts, bar).sum(placed => if placed.spot is :paired(_) { 2 } else { 1 })
 }
 
-const equilateral = Outline.arch(Arch { half_width: 120.0, offset: 120.0, legs: 300.0 })
-
 test "two lights and a circle leave a scrap above, one below and one on each side" {
-  parts = parts_of(equilateral, Motif {}, 100.0)
+  parts = parts_of(:arch(equilateral), Motif {}, 100.0)
   expect parts.size == 2
-  expect count_scraps(equilateral, parts, each(1e-30, 1e-6, 1.0, 10.0)) == 4
-  expect count_scraps(equilateral, parts, 100.0) == 0
+  expect count_scraps(:arch(equilateral), parts, each(1e-30, 1e-6, 1.0, 10.0)) == 4
+  expect count_scraps(:arch(equilateral), parts, 100.0) == 0
 }
 
 test "a rose of six leaves six scraps at its rim, and six smaller ones at its hub" {
@@ -54,7 +52,7 @@ test "every scrap is closed, and follows the bars" (
   legs: u8,
   pane: u8,
 ) {
-  arch = Arch { half_width: 120.0, offset: 120.0 * pointedness, legs: F64(legs) }
+  arch = arch_of(pointedness, legs)
   opening = each(Outline.arch(arch), :circle(120.0))
   parts = parts_of(opening, motif, 8.0 + F64(pane) / 10.0)
   for bar in [1e-30, 1e-5, 0.5, 6.0] { check_scraps(opening, parts, bar) }

@@ -1,7 +1,6 @@
+import ./helpers { arch_of, equilateral }
 import ./opening { Pointedness }
 import ./style { Motif }
-
-const equilateral = Arch { half_width: 120.0, offset: 120.0, legs: 300.0 }
 
 fn lights_at(window: Window, level: Int) -> Int {
   window.pieces.count(piece => {
@@ -39,7 +38,7 @@ test "every circle is seated, whatever the opening and the style" (
   bar: u8,
   pane: u8,
 ) {
-  arch = Arch { half_width: 120.0, offset: 120.0 * pointedness, legs: F64(legs) }
+  arch = arch_of(pointedness, legs)
   sizes = Sizes { bar: 0.01 + F64(bar) / 16.0, min_pane: 4.0 + F64(pane) / 4.0 }
   expect are_circles_seated(design(arch, sizes, style).pieces)
 }

@@ -1,12 +1,11 @@
 import ./division { Sizes }
-import ./geometry { Arch }
+import ./helpers { equilateral }
 import ./style { Motif, Style }
 import ./tracery
 
 fn window_with_foil(lobes: Int) -> Window {
   style = Style { motifs: [Motif {}, Motif { lobes }, Motif {}] }
-  arch = Arch { half_width: 120.0, offset: 120.0, legs: 300.0 }
-  tracery.design(arch, Sizes { bar: 6.0, min_pane: 55.0 }, style)
+  tracery.design(equilateral, Sizes { bar: 6.0, min_pane: 55.0 }, style)
 }
 
 test "windows that begin alike are told apart by their finer tracery" {
