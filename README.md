@@ -115,7 +115,7 @@ proved that no design skips this check. The check's own geometry is only tested,
 pass it.
 
 **Only tested:**
-- test/measure.py reads the written SVG for 700 random rows, 200 of them with `--min-bar`, with geometry
+- test/picture.py reads the written SVG for 700 random rows, 200 of them with `--min-bar`, with geometry
   of its own. It measures the circles, the mirroring, the panes and the bars again, and checks that:
   - no blank above the lights or in a rose would hold another pane, to within a hundredth of a pane
     and its bar, and no opening is left simpler than it has room for. A plain light has no room for

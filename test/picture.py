@@ -1,5 +1,5 @@
 #!/usr/bin/env python3
-"""Measures the SVG that the built program writes, and checks the rules in NOTES.md against it.
+"""Measures the picture that the built program writes, and checks the rules in NOTES.md against it.
 
 It knows only the drawn paths, and shares no formula with the program.
 """
@@ -402,43 +402,67 @@ def random_opening(rng, scale):
     return width, rise + width * rng.choice([1e-9, rng.uniform(0, 0.3), rng.uniform(0, 3)]), pointedness
 
 
-rng = random.Random(1)
-seen = check_row([(240, 520, 1)] * 3, bar=2, pane=5, seed=1)
+def check_chosen_rows():
+    """Returns the shapes that were drawn."""
+    seen = check_row([(240, 520, 1)] * 3, bar=2, pane=5, seed=1)
 
-# One window alone, and a long row in which the tallest, the widest and a mere slit stand anywhere.
-seen += check_row([(240, 520, 1)], bar=6, pane=14, seed=1)
-seen += check_row([(1, 9, 10), (60, 900, 3), (400, 200, 0), (90, 200, 1)] * 3, bar=6, pane=14, seed=1)
+    # One window alone, and a long row in which the tallest, the widest and a mere slit stand anywhere.
+    seen += check_row([(240, 520, 1)], bar=6, pane=14, seed=1)
+    seen += check_row([(1, 9, 10), (60, 900, 3), (400, 200, 0), (90, 200, 1)] * 3, bar=6, pane=14, seed=1)
 
-# The second window once had a large blank on each side of its rose, above the tip of a light.
-seen += check_row([(600, 478, 0)] * 2, bar=8.8, pane=23, seed=81)
+    # The second window once had a large blank on each side of its rose, above the tip of a light.
+    seen += check_row([(600, 478, 0)] * 2, bar=8.8, pane=23, seed=81)
 
-# The last window has a narrow waist between two large circles, where a blank was once left.
-seen += check_row([(20, 10, 0)] * 3 + [(300, 150, 0)], bar=0.5, pane=3, seed=574402)
+    # The last window has a narrow waist between two large circles, where a blank was once left.
+    seen += check_row([(20, 10, 0)] * 3 + [(300, 150, 0)], bar=0.5, pane=3, seed=574402)
 
-# Equal openings, as the pane grows to the largest that allows them lights, and past it.
-for pane in [159, 159.9, 159.99, 159.999, 159.9999, 160, 160.001]:
-    check_row([(600, 600, 1.5)] * 12, bar=100, pane=pane, seed=1)
+    # The fourth level of this one is thickened.
+    seen += check_row([(2400, 4600, 1)], bar=50, pane=150, seed=3, min_bar=15)
+    return seen
 
-for seed in range(int(os.environ.get("ROWS", 500))):
-    scale = rng.choice([0.01, 3, 2400, 1e7])
-    openings = [random_opening(rng, scale) for _ in range(3)]
-    seen += check_row(openings, scale / 10 ** rng.uniform(0.8, 2.6), scale / 10 ** rng.uniform(0.5, 1.5), seed)
 
-# The least bar is anywhere from far below the finest bars to as thick as the main ones.
-seen += check_row([(2400, 4600, 1)], bar=50, pane=150, seed=3, min_bar=15)
-thickened = 0
-for seed in range(int(os.environ.get("ROWS", 200))):
-    scale = rng.choice([0.01, 3, 2400, 1e7])
-    openings = [random_opening(rng, scale) for _ in range(3)]
-    bar, pane = float(f"{scale / 10 ** rng.uniform(0.8, 2.6):.3}"), scale / 10 ** rng.uniform(0.5, 1.5)
-    share = rng.choice([1, 0.6, 0.6 ** rng.uniform(0, 2), 0.6 ** rng.uniform(0, 3), 0.6 ** rng.uniform(2, 6)])
-    min_bar = float(f"{bar * share:.8}")
-    shapes = check_row(openings, bar, pane, seed, min_bar)
-    thickened += share not in [1, 0.6] and any(shape.bar == min_bar for shape in shapes)
-assert thickened > 30, "too few rows had a thickened bar"
+def check_equal_openings():
+    """The pane grows to the largest that allows them lights, and past it."""
+    for pane in [159, 159.9, 159.99, 159.999, 159.9999, 160, 160.001]:
+        check_row([(600, 600, 1.5)] * 12, bar=100, pane=pane, seed=1)
 
-assert len({family_lobes(seed) for seed in range(4)}) > 1, "the seed doesn't choose the family"
 
-# A program that subdivided nothing would pass all of the above.
-assert {shape.lobes for shape in seen} == {0, 3, 4, 5, 6, 7, 8}
-assert sum(shape.is_circle for shape in seen) > 3000
+def random_row(rng):
+    """Returns the openings, the bar and the pane."""
+    size = rng.choice([0.01, 3, 2400, 1e7])
+    openings = [random_opening(rng, size) for _ in range(3)]
+    return openings, size / 10 ** rng.uniform(0.8, 2.6), size / 10 ** rng.uniform(0.5, 1.5)
+
+
+def check_random_rows(rng, count):
+    """Returns the shapes that were drawn."""
+    return [shape for seed in range(count) for shape in check_row(*random_row(rng), seed)]
+
+
+def check_thickened_rows(rng, count):
+    """The least bar is anywhere from far below the finest bars to as thick as the main ones."""
+    thickened = 0
+    for seed in range(count):
+        openings, bar, pane = random_row(rng)
+        bar = float(f"{bar:.3}")
+        share = rng.choice([1, 0.6, 0.6 ** rng.uniform(0, 2), 0.6 ** rng.uniform(0, 3), 0.6 ** rng.uniform(2, 6)])
+        min_bar = float(f"{bar * share:.8}")
+        shapes = check_row(openings, bar, pane, seed, min_bar)
+        thickened += share not in [1, 0.6] and any(shape.bar == min_bar for shape in shapes)
+    assert thickened > 30, "too few rows had a thickened bar"
+
+
+def main():
+    rng = random.Random(1)
+    seen = check_chosen_rows() + check_random_rows(rng, int(os.environ.get("ROWS", 500)))
+    check_thickened_rows(rng, int(os.environ.get("ROWS", 200)))
+    check_equal_openings()
+    assert len({family_lobes(seed) for seed in range(4)}) > 1, "the seed doesn't choose the family"
+
+    # A program that subdivided nothing would pass all of the above.
+    assert {shape.lobes for shape in seen} == {0, 3, 4, 5, 6, 7, 8}
+    assert sum(shape.is_circle for shape in seen) > 3000
+
+
+if __name__ == "__main__":
+    main()
