@@ -10,53 +10,29 @@ import math
 import os
 import random
 import re
-import subprocess
 import xml.etree.ElementTree as xml
 
-SVG = "{http://www.w3.org/2000/svg}"
+from helpers import SVG, random_opening, read_segments, running
+
 UNITS = {"mm": (1, "mm"), "cm": (10, "mm"), "m": (1000, "mm"), "in": (1, "in"), "ft": (12, "in")}
-
-
-class Segment:
-    """A line, or an arc that turns left if its radius is positive. Points are complex, with y up."""
-
-    def __init__(self, start, end, radius=0):
-        self.start, self.end, self.radius = start, end, abs(radius)
-        extremes = [start, end]
-        if radius:
-            half = (end - start) / 2
-            inward = math.copysign(math.sqrt(radius**2 - abs(half) ** 2), radius)
-            self.centre = start + half + 1j * half / abs(half) * inward
-            self.turn = cmath.phase((end - self.centre) / (start - self.centre))
-            extremes += [self.nearest(self.centre + way * self.radius) for way in [1, 1j, -1, -1j]]
-        self.box = box_around(extremes)
-
-    def at(self, share, aside=0):
-        """The point this far along, and `aside` to the left."""
-        if not self.radius:
-            run = self.end - self.start
-            return self.start + run * share + 1j * run / abs(run) * aside
-        spoke = (self.start - self.centre) * cmath.rect(1, self.turn * share)
-        return self.centre + spoke * (1 - aside / math.copysign(self.radius, self.turn))
-
-    def nearest(self, target):
-        if not self.radius:
-            return self.at(min(max(((target - self.start) / (self.end - self.start)).real, 0), 1))
-        share = cmath.phase((target - self.centre) / (self.start - self.centre)) / self.turn
-        return self.at(share) if 0 <= share <= 1 else min(self.start, self.end, key=lambda end: abs(end - target))
-
-    def distance(self, target):
-        return abs(self.nearest(target) - target)
-
-    def angle_from(self, target):
-        angle = cmath.phase((self.end - target) / (self.start - target))
-        is_in_bulge = self.radius and abs(target - self.centre) < self.radius and angle * self.turn < 0
-        return angle + math.copysign(math.tau, self.turn) if is_in_bulge else angle
 
 
 def box_around(points):
     xs, ys = [point.real for point in points], [point.imag for point in points]
     return min(xs), min(ys), max(xs), max(ys)
+
+
+def extremes_of(segment):
+    """Its ends, and wherever else it may reach furthest to a side, up or down."""
+    ways = [1, 1j, -1, -1j] if segment.radius else []
+    return [segment.start, segment.end] + [segment.nearest(segment.centre + way * segment.radius) for way in ways]
+
+
+def angle_along(segment, target):
+    """The angle that the segment sweeps, as seen from the target."""
+    angle = cmath.phase((segment.end - target) / (segment.start - target))
+    is_in_bulge = segment.radius and abs(target - segment.centre) < segment.radius and angle * segment.turn < 0
+    return angle + math.copysign(math.tau, segment.turn) if is_in_bulge else angle
 
 
 def grown(box, margin):
@@ -93,26 +69,16 @@ class Grid:
 
 class Outline:
     def __init__(self, path):
-        self.element, self.segments = path, []
-        for command, rest in re.findall(r"([A-Za-z])([^A-Za-z]*)", path.get("d").removesuffix("Z")):
-            assert command in "MLA" and (command == "M") == (not hasattr(self, "start")), "it isn't one outline"
-            numbers = [float(word) for word in rest.split()]
-            end = complex(numbers[-2], -numbers[-1])
-            if command == "M":
-                self.start = end
-            elif command == "L" and end != self.end:
-                self.segments.append(Segment(self.end, end))
-            elif command == "A":
-                assert numbers[0] == numbers[1] and numbers[2:4] == [0, 0], "an arc isn't a true one"
-                self.segments.append(Segment(self.end, end, -numbers[0] if numbers[4] else numbers[0]))
-            self.end = end
-        self.box = box_around([complex(*segment.box[at : at + 2]) for segment in self.segments for at in [0, 2]])
+        self.element = path
+        self.segments = [segment for segment in read_segments(path) if segment.start != segment.end]
+        self.start, self.end = self.segments[0].start, self.segments[-1].end
+        self.box = box_around([point for segment in self.segments for point in extremes_of(segment)])
 
     def holds(self, target):
         if not overlap(self.box, box_at(target)):
             return False
         closing = cmath.phase((self.start - target) / (self.end - target))
-        return abs(sum(segment.angle_from(target) for segment in self.segments) + closing) > math.pi
+        return abs(sum(angle_along(segment, target) for segment in self.segments) + closing) > math.pi
 
     def room(self, target):
         return min(segment.distance(target) for segment in self.segments) * (1 if self.holds(target) else -1)
@@ -145,7 +111,7 @@ class Picture:
             for path in layer
             for segment in Outline(path).segments
         ]
-        self.stone = Grid(self.strokes, lambda stroke: grown(stroke[0].box, stroke[1]), self.frame.box)
+        self.stone = Grid(self.strokes, lambda stroke: grown(box_around(extremes_of(stroke[0])), stroke[1]), self.frame.box)
         x, y, width, height = (float(group.find(SVG + "rect").get(name)) for name in ["x", "y", "width", "height"])
         self.sill = (x, -y - height, x + width, -y)
 
@@ -282,38 +248,33 @@ def check_lines(lines, holes, labels, picture, to_cut, places, slack):
     assert sides[0] == sides[1], "mirrored holes differ"
 
 
+def called_solid(output):
+    """The windows that the program warned would stay solid."""
+    return [int(window) for line in output.warnings for window in re.findall(r"window (\d+) stays solid", line)]
+
+
 def check_row(openings, bar, pane, seed, unit="mm", scale=1, cutter=None, min_bar=None):
     """`cutter` is before scaling. Returns how many holes there are in all, and how many are cut."""
-    command = [os.environ["PROGRAM"], f"--bar={bar}", f"--pane={pane}", f"--seed={seed}", f"--unit={unit}"]
-    command += [f"--scale={scale}"] + [f"{width}x{height}:{pointedness}" for width, height, pointedness in openings]
-    command += [f"--min-bar={min_bar}"] if min_bar else []
-    given = [f"--cutter={cutter / scale}"] if cutter else []
     slack = 0.001 * min(bar, pane)
     to_cut, symbol = UNITS[unit][0] / scale, UNITS[unit][1]
-    warned = {}
-
-    def run(*options):
-        done = subprocess.run(command + list(options), capture_output=True, text=True)
-        assert done.returncode == 0, done.stderr
-        warned[options] = [int(window) for window in re.findall(r"window (\d+) stays solid", done.stderr)]
-        return done.stdout
-
-    try:
-        root = xml.fromstring(run())
+    real_cutter = cutter / scale if cutter else None
+    with running(openings, bar=bar, pane=pane, seed=seed, unit=unit, scale=scale, min_bar=min_bar) as run:
+        root = xml.fromstring(run().text)
         for name, length in zip(["width", "height"], root.get("viewBox").split()[2:]):
             assert abs(float(root.get(name).removesuffix(symbol)) / to_cut - float(length)) < slack, "the size is wrong"
         colours = {}
         for gradient in root.iter(SVG + "radialGradient"):
             colours[f"url(#{gradient.get('id')})"] = colours[gradient[1].get("stop-color")] = gradient.get("id")
-        heading, *lines = [line.split(",") for line in run("--list", *given).splitlines()]
+        listed, drawn = run(list=True, cutter=real_cutter), run(cut=True, cutter=real_cutter)
+        heading, *lines = [line.split(",") for line in listed.text.splitlines()]
         assert heading == ["window", "hole", "glass", "x", "top", "width", "height"]
         assert [int(line[0]) for line in lines] == sorted(int(line[0]) for line in lines)
 
         # The finest cutter shows all the holes, from which the real one chooses.
-        finest = read_drawing(run("--cut", f"--cutter={5 * slack / scale}"), root)
-        chosen = read_drawing(run("--cut", *given), root)
+        finest = read_drawing(run(cut=True, cutter=5 * slack / scale).text, root)
+        chosen = read_drawing(drawn.text, root)
         solid = [at + 1 for at, (holes, _, _) in enumerate(chosen) if not holes]
-        assert warned[("--cut", *given)] == warned[("--list", *given)] == solid, "the wrong windows are called solid"
+        assert called_solid(drawn) == called_solid(listed) == solid, "the wrong windows are called solid"
         for at, group in enumerate(root.findall(SVG + "g")):
             picture = Picture(group, colours)
             (all_holes, _, all_labels), (holes, edge, labels) = finest[at], chosen[at]
@@ -325,21 +286,13 @@ def check_row(openings, bar, pane, seed, unit="mm", scale=1, cutter=None, min_ba
             check_choice(holes, all_holes, picture, cutter or pane / 10, slack)
             own = [line for line in lines if line[0] == str(at + 1)]
             check_lines(own, holes, labels, picture, to_cut, 1 if symbol == "mm" else 2, slack)
-    except Exception:
-        print("failed for:", *command[1:], *given)
-        raise
     return sum(len(holes) for holes, _, _ in finest), len(lines)
 
 
 def random_row(seed):
     rng = random.Random(seed)
     size = rng.choice([30, 2400, 1e7])
-    openings = []
-    for _ in range(2):
-        width = size * rng.uniform(0.3, 1)
-        pointedness = rng.choice([0, 1, 10, rng.uniform(0, 0.1), rng.uniform(0, 2), rng.uniform(0, 10)])
-        legs = width * rng.choice([0, rng.uniform(0, 0.3), rng.uniform(0, 3)])
-        openings.append((width, width / 2 * math.sqrt(1 + 2 * pointedness) + legs, pointedness))
+    openings = [random_opening(rng, size, least_legs=0) for _ in range(2)]
 
     # Half of the rows have bars that are thicker than the pane, which can part a foil's lobes.
     bar, pane = rng.choice([((0.8, 3), (0.5, 1.3)), ((0.7, 1.3), (1.3, 2.5))])
@@ -354,7 +307,7 @@ def thickened_row(seed):
     return *row, row[1] * rng.choice([1, rng.uniform(0.6, 1), rng.uniform(0.36, 0.6), rng.uniform(0.22, 0.36)])
 
 
-if __name__ == "__main__":
+def main():
     # Roses within roses, a circle on a light's tip, and one that's wedged on the axis.
     counts = [check_row([(240, 400, 1)], bar=1, pane=6, seed=1)]
     counts += [check_row([(600, 478, 0)] * 2, bar=8.8, pane=23, seed=81)]
@@ -369,3 +322,7 @@ if __name__ == "__main__":
     # The cutters have to leave some holes solid, or their choice wasn't tried.
     found, cut = map(sum, zip(*counts))
     assert 3000 < cut < found - 1000, (found, cut)
+
+
+if __name__ == "__main__":
+    main()

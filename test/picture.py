@@ -8,62 +8,29 @@ import math
 import os
 import random
 import re
-import subprocess
 import xml.etree.ElementTree as xml
 
-SVG = "{http://www.w3.org/2000/svg}"
-
-
-class Segment:
-    """A line, or an arc if it has a radius. Points are complex numbers, with y pointing up."""
-
-    def __init__(self, start, end, radius=None):
-        self.start, self.end, self.radius = start, end, radius
-        if radius:
-            half = (end - start) / 2
-            self.centre = start + half + 1j * half / abs(half) * math.sqrt(radius**2 - abs(half) ** 2)
-
-    def halfway(self):
-        return self.nearest((self.start + self.end) / 2)
-
-    def nearest(self, target):
-        if not self.radius:
-            run = self.end - self.start
-            share = ((target - self.start) / run).real if run else 0
-            return self.start + run * min(max(share, 0), 1)
-        first, toward = self.start - self.centre, target - self.centre
-        if toward and 0 <= cmath.phase(toward / first) <= cmath.phase((self.end - self.centre) / first):
-            return self.centre + toward / abs(toward) * self.radius
-        return min(self.start, self.end, key=lambda end: abs(end - target))
+from helpers import SVG, Segment, random_opening, read_segments, running
 
 
 class Shape:
     def __init__(self, path, bar):
         self.bar, self.fill = bar, path.get("fill")
         self.is_rim = self.fill.startswith("#")
-        self.segments, self.parts, self.rim = [], [], None
-        for command, rest in re.findall(r"([A-Za-z])([^A-Za-z]*)", path.get("d")):
-            assert command in "MLAZ", "a curve isn't a true arc"
-            numbers = [float(word) for word in rest.split()]
-            if command == "A":
-                assert numbers[0] == numbers[1] and numbers[2:5] == [0, 0, 0]
-            if command != "Z":
-                end = complex(numbers[-2], -numbers[-1])
-                if command != "M":
-                    self.segments.append(Segment(at, end, numbers[0] if command == "A" else None))
-                at = end
+        self.segments, self.parts, self.rim = read_segments(path), [], None
         self.arcs = [segment for segment in self.segments if segment.radius]
+        assert all(arc.turn > 0 for arc in self.arcs), "an arc bends the wrong way"
         self.is_light = len(self.arcs) < len(self.segments)
         self.is_circle = not self.is_light and len(self.arcs) == 4
         self.lobes = 0 if self.is_circle or len(self.arcs) == 2 else 3 if self.is_light else len(self.arcs) // 2
-        ends = [segment.start for segment in self.segments] + ([at] if self.is_light else [])
+        ends = [segment.start for segment in self.segments] + ([self.segments[-1].end] if self.is_light else [])
         self.middle = sum(ends) / len(ends)
         self.radius = self.arcs[0].radius
         self.sill = self.segments[0].start.imag
         self.left, self.right = min(end.real for end in ends), max(end.real for end in ends)
 
     def distance(self, target):
-        return min(abs(segment.nearest(target) - target) for segment in self.segments)
+        return min(segment.distance(target) for segment in self.segments)
 
     def holds(self, target):
         if self.is_circle:
@@ -140,8 +107,8 @@ def check_lobes(leaf, rim, slack):
 def check_rim(shape, slack):
     """The next level begins at the inner edge of the shape's bar."""
     for segment in shape.rim.segments:
-        assert shape.holds(segment.halfway()), "a rim is outside its opening"
-        for point in [segment.start, segment.halfway(), segment.end]:
+        assert shape.holds(segment.at(0.5)), "a rim is outside its opening"
+        for point in [segment.start, segment.at(0.5), segment.end]:
             assert abs(shape.distance(point) - shape.bar / 2) < slack, "a rim doesn't follow its opening"
 
 
@@ -153,7 +120,7 @@ def check_lights(lights, rim, slack):
         assert abs(light.sill - rim.sill) < slack, "a light doesn't stand on the sill"
         taken = light.right
         for arc in light.arcs:
-            for point in [arc.halfway(), arc.end]:
+            for point in [arc.at(0.5), arc.end]:
                 assert rim.holds(point) or rim.distance(point) < slack, "a light crosses its arch"
     assert abs(taken - rim.right) < slack, "the lights don't reach the jamb"
 
@@ -245,7 +212,7 @@ def has_room_for_head(light, bar, pane, slack):
     lobe = abs(foot - cusp) / 2 / math.cos(cmath.phase(foot - cusp))
     head = [Segment(foot, cusp, lobe), Segment(cusp, apex, lobe)]
     centre = complex(axis, light.sill + pane / 2)
-    room = min(abs(segment.nearest(centre) - centre) for segment in head)
+    room = min(segment.distance(centre) for segment in head)
     return cusp.real - axis > bar + slack and room > (pane + bar) / 2 + slack
 
 
@@ -355,20 +322,11 @@ def check_warnings(warnings, groups):
 
 
 def check_row(openings, bar, pane, seed, min_bar=0):
-    command = [os.environ["PROGRAM"], f"--bar={bar}", f"--pane={pane}", f"--seed={seed}"]
-    command += [f"{width}x{height}:{pointedness}" for width, height, pointedness in openings]
-    given = [f"--min-bar={min_bar}"] if min_bar else []
     slack = 0.002 * min(bar, pane)
-
-    def run(*options):
-        done = subprocess.run(command + list(options), capture_output=True, text=True)
-        assert done.returncode == 0, done.stderr
-        return done.stdout, done.stderr.splitlines()
-
-    try:
-        drawn, warnings = run(*given)
+    with running(openings, bar=bar, pane=pane, seed=seed) as run:
+        drawn, warnings = run(min_bar=min_bar or None)
         if min_bar:
-            before, _ = run()
+            before = run().text
             thinnest = min(map(float, re.findall(r"class='bars'.* stroke-width='(.*)'", before)))
             assert thinnest < min_bar or drawn == before, "a row has changed, though no bar was too thin"
         picture = xml.fromstring(drawn)
@@ -380,9 +338,6 @@ def check_row(openings, bar, pane, seed, min_bar=0):
         check_warnings(warnings, groups)
         for frame, opening in zip(frames, openings):
             check_window(frame, opening, bar, min_bar, pane, slack)
-    except Exception:
-        print("failed for:", *command[1:], *given)
-        raise
     return [shape for frame in frames for shape in everything_in(frame)]
 
 
@@ -393,13 +348,6 @@ def family_lobes(seed):
     lobes = {max(shape.lobes for shape in everything_in(frame) if shape.bar == 0.36) for frame in frames}
     assert len(lobes) == 1, "the windows of a row aren't related"
     return lobes.pop()
-
-
-def random_opening(rng, scale):
-    width = scale * rng.uniform(0.3, 1)
-    pointedness = rng.choice([0, 1, 10, rng.uniform(0, 0.1), rng.uniform(0, 2), rng.uniform(0, 10)])
-    rise = width / 2 * math.sqrt(1 + 2 * pointedness)
-    return width, rise + width * rng.choice([1e-9, rng.uniform(0, 0.3), rng.uniform(0, 3)]), pointedness
 
 
 def check_chosen_rows():
@@ -430,7 +378,7 @@ def check_equal_openings():
 def random_row(rng):
     """Returns the openings, the bar and the pane."""
     size = rng.choice([0.01, 3, 2400, 1e7])
-    openings = [random_opening(rng, size) for _ in range(3)]
+    openings = [random_opening(rng, size, least_legs=1e-9) for _ in range(3)]
     return openings, size / 10 ** rng.uniform(0.8, 2.6), size / 10 ** rng.uniform(0.5, 1.5)
 
 
