@@ -37,9 +37,6 @@ None.
   `--pane` against the cutter, and a bar against `--min-bar`. Such a bar is neither refused nor thickened.
 
 ### The design
-- A main pane is an arched light, a circle or a lobe of a foil. Its size is the diameter of the largest
-  disc that fits in its glass, clear of the bars. The scraps between them may be smaller, and so may
-  the lobes of a three-lobed head, whose light is one pane.
 - The leaf-shaped openings are the foils, and the three-lobed heads of the lights. They're never
   subdivided, and the scraps behind their cusps stay blank.
 - Each arc of an arch has its centre as many half-widths beyond the middle as its pointedness.
@@ -64,16 +61,16 @@ None.
   that's thicker than `--bar`.
 - A circle that's subdivided with bars of `--min-bar` gets a foil and never a rose, whose foils would
   need another level.
-- A joint where two whole bars only just overlap isn't a bar, so it may be narrower than `--min-bar`,
-  with no warning. That goes for every such joint, whether it's where two cusps meet, where a circle
-  passes close to a light, or anywhere else.
+- A joint where two whole bars only just overlap isn't a bar, so a narrow one gets no warning. That
+  goes for every such joint, whether it's where two cusps meet, where a circle passes close to a light,
+  or anywhere else.
 - The picture also gives twelve digits to the level above a thickened one, if it's nearly as thin, so
   that rounding keeps them apart. Whether five digits put a bar under `--min-bar` is judged exactly,
   with no allowance of a billionth.
 
 ### Cutting and warnings
-- A hole is all the glass that's connected. So where thick bars meet between a foil's cusps, its lobes
-  and its middle are separate holes, and a scrap that's pinched shut is two.
+- Where thick bars meet between a foil's cusps, its lobes and its middle are separate holes, and a scrap
+  that's pinched shut is two.
 - Around a scrap, a bar that's thinner than 2e-11 of its opening's radius is cut that thick. Rounding
   would otherwise hide where such bars join, and the stone would fall apart.
 - A figure that's halfway between two that can be printed is rounded away from zero.
